@@ -1,0 +1,188 @@
+// A table in memory, and the file that it's read from or written to. Cells are kept as they were
+// spelled and are never decoded, so any encoding that extends ASCII comes through unchanged.
+import ./cells { Dialect, Value, is_line_break }
+
+// Rows and spellings are numbered in 32 bits, since there's such a number for every cell.
+pub type Row = u32
+pub type Code = u32
+
+pub data Column {
+  heading: [u8],          // empty if the file has no header
+  spellings: List<[u8]>,  // each different spelling, once
+  codes: List<Code>,      // for each row, its position in `spellings`
+}
+
+pub data Table { dialect: Dialect, columns: List<Column> } where columns.size > 0
+
+// Records in a row that all end in `text`, which includes any blank lines after them.
+pub data EndingRun { text: Text, records: Size }
+
+// All of a file that isn't a cell or a delimiter. The header counts as a record.
+pub data Layout { preamble: Text, endings: List<EndingRun> }
+
+// `lines` has the line that each row starts on.
+pub data Document { contents: Table, layout: Layout, lines: List<Size> }
+
+pub type Problem =
+  | empty
+  | utf16
+  | too_many_rows
+  | bad_quotes(cells.QuoteError)
+  | wrong_width(found: Size, expected: Size)
+
+pub data ReadError { line: Size, problem: Problem }
+
+ReadError is Shown {
+  fn text(self) -> Text {
+    match @problem {
+      :empty => "the file is empty"
+      :utf16 => "the file is in UTF-16, so convert it to UTF-8 first"
+      :too_many_rows => "the file has more than {Row.max_value()} rows"
+      :bad_quotes(:unclosed_quote) => "line {@line}: a quote is never closed"
+      :bad_quotes(:text_after_quote) => "line {@line}: a cell goes on after its closing quote"
+      :wrong_width(found, expected) =>
+        "line {@line}: expected {expected.with_noun("cell", "cells")}, but found {found}"
+    }
+  }
+}
+
+const byte_order_mark = "\u{feff}"
+const line_breaks = ascii_set("\r\n")
+
+pub fn Column.spelling(self, row: Int) -> [u8] { @spellings[@codes[row]] }
+
+pub fn Table.row_count(self) -> Size { @columns[0].codes.size }
+
+// Reads a file from outside, which may start with a byte-order mark and blank lines.
+pub fn read_document(input: [u8], dialect: Dialect) -> Document {
+  if input.starts_with([0xff, 0xfe]) or input.starts_with([0xfe, 0xff]) {
+    fail ReadError { line: 1, problem: :utf16 }
+  }
+
+  mark_size = if input.starts_with(byte_order_mark) { byte_order_mark.size } else { 0 }
+  read_from(input, input.skip(mark_size, line_breaks), dialect)
+}
+
+// Reads what `Table.write_rows` wrote, in which the first byte already belongs to a cell.
+pub fn read_table(input: [u8], dialect: Dialect) -> Table { read_from(input, 0, dialect).contents }
+
+fn read_from(input: [u8], start: Size, dialect: Dialect) -> Document {
+  if start == input.size { fail ReadError { line: 1, problem: :empty } }
+  var layout = Layout { preamble: input[..start].utf8_lossy(), endings: [] }
+  var builders = List<ColumnBuilder>(), record = List<[u8]>(), lines = List<Size>()
+  var at = start, line = 1 + layout.preamble.count("\n")
+  while at < input.size {
+    record_size = read_record(input[at..], dialect, edit record) catch problem {
+      fail ReadError { line, problem: :bad_quotes(problem) }
+    }
+
+    is_header = at == start and dialect.has_header
+    if at == start {
+      builders = record.map(cell => ColumnBuilder { heading: if is_header { cell } else { [] } })
+    }
+
+    if record.size != builders.size {
+      fail ReadError { line, problem: :wrong_width(record.size, builders.size) }
+    }
+
+    if not is_header {
+      if lines.size == Row.max_value() { fail ReadError { line, problem: :too_many_rows } }
+      for i, cell in record { builders[i].add(cell) }
+      lines.push(line)
+    }
+
+    ending = line_ending(input[at + record_size..], record.size)
+    layout.add_ending(ending)
+    next = at + record_size + ending.size
+    line += max(1, input[at..next].count(byte => byte == '\n'))
+    at = next
+  }
+
+  var columns = List<Column>()
+  for builder in take builders { columns.push(builder.finish()) }
+  Document { contents: Table { dialect, columns }, layout, lines }
+}
+
+// Puts the first record's cells in `record`, and returns its size without its line ending.
+fn read_record(input: [u8], dialect: Dialect, edit record: List<[u8]>) -> Size {
+  from input
+
+  record.clear()
+  var at = 0
+  loop {
+    end = at + dialect.cell_size(input[at..])
+    record.push(input[at..end])
+    if end == input.size or input[end] != dialect.delimiter { return end }
+    at = end + 1
+  }
+}
+
+// Returns the line ending that `rest` starts with. Blank lines are part of it, except in a table of
+// one column, where a blank line is a row whose value is missing.
+fn line_ending(rest: [u8], width: Size) -> [u8] {
+  if width > 1 { return rest[..rest.skip(0, line_breaks)] }
+  rest.first_items(if rest.starts_with("\r\n") { 2 } else { 1 })
+}
+
+fn Layout.add_ending(edit self, ending: [u8]) {
+  if edit @endings.last() is some(run) and run.text.bytes == ending {
+    run.records += 1
+  } else {
+    @endings.push(EndingRun { text: ending.utf8_lossy(), records: 1 })
+  }
+}
+
+type ColumnBuilder { heading: [u8], spellings: Map<[u8], ()> = Map(), codes: List<Code> = [] }
+
+fn ColumnBuilder.add(edit self, spelling: [u8]) {
+  from spelling
+
+  @codes.push(Code(@spellings.position_or_insert(spelling, ())))
+}
+
+fn ColumnBuilder.finish(take self) -> Column {
+  Column { heading: @heading, spellings: @spellings.keys(), codes: take @codes }
+}
+
+// Adds one record without its line ending. `cell` gives the spelling in each column.
+fn Table.add_record(self, edit out: List<u8>, columns: [Size], row: Int?) {
+  for i, position in columns {
+    if i > 0 { out.push(@dialect.delimiter) }
+    column = @columns[position]
+    out.extend(if row is some(number) { column.spelling(number) } else { column.heading })
+  }
+}
+
+// Writes some of the columns and rows as a file of their own, whose lines all end in LF.
+pub fn Table.write_rows(self, columns: [Size], rows: [Row]) -> List<u8> {
+  var out = List<u8>()
+  if @dialect.has_header {
+    @add_record(edit out, columns, none)
+    out.push('\n')
+  }
+
+  for row in rows {
+    @add_record(edit out, columns, row)
+    out.push('\n')
+  }
+
+  out
+}
+
+// Writes the whole table with its original layout. Returns none if the layout is for another
+// number of rows.
+pub fn Table.write_document(self, layout: Layout) -> List<u8>? {
+  columns = List.filled_by(@columns.size, i => Size(i))
+  var out = copy layout.preamble.bytes
+  var row = if @dialect.has_header { -1 } else { 0 }
+  for run in layout.endings {
+    if run.records > @row_count() - row { return none }
+    for _ in 0..run.records {
+      @add_record(edit out, columns, if row < 0 { none } else { row })
+      out.extend(run.text)
+      row += 1
+    }
+  }
+
+  if row == @row_count() { out } else { none }
+}
