@@ -7,9 +7,10 @@ pub type Row = u32
 pub type Code = u32
 
 pub data Column {
-  heading: [u8],          // empty if the file has no header
-  spellings: List<[u8]>,  // each different spelling, once
-  codes: List<Code>,      // for each row, its position in `spellings`
+  heading: [u8],              // empty if the file has no header
+  spellings: List<[u8]>,      // each different spelling, once
+  codes: List<Code>,          // for each row, its position in `spellings`
+  merged_codes: List<Code>?,  // see `value_codes`; none if no value is spelled in two ways
 }
 
 pub data Table { dialect: Dialect, columns: List<Column> } where columns.size > 0
@@ -50,6 +51,11 @@ const byte_order_mark = "\u{feff}"
 const line_breaks = ascii_set("\r\n")
 
 pub fn Column.spelling(self, row: Int) -> [u8] { @spellings[@codes[row]] }
+
+// Like `codes`, but rows with one value have one code, whether or not they quote it.
+pub fn Column.value_codes(self) -> [Code] {
+  if @merged_codes is some(merged) { merged } else { @codes }
+}
 
 pub fn Table.row_count(self) -> Size { @columns[0].codes.size }
 
@@ -99,7 +105,7 @@ fn read_from(input: [u8], start: Size, dialect: Dialect) -> Document {
   }
 
   var columns = List<Column>()
-  for builder in take builders { columns.push(builder.finish()) }
+  for builder in take builders { columns.push(builder.finish(dialect)) }
   Document { contents: Table { dialect, columns }, layout, lines }
 }
 
@@ -140,11 +146,22 @@ fn ColumnBuilder.add(edit self, spelling: [u8]) {
   @codes.push(Code(@spellings.position_or_insert(spelling, ())))
 }
 
-fn ColumnBuilder.finish(take self) -> Column {
-  Column { heading: @heading, spellings: @spellings.keys(), codes: take @codes }
+fn ColumnBuilder.finish(take self, dialect: Dialect) -> Column {
+  spellings = @spellings.keys()
+  merged_codes = merge_spellings(spellings, @codes, dialect)
+  Column { heading: @heading, spellings, codes: take @codes, merged_codes }
 }
 
-// Adds one record without its line ending. `cell` gives the spelling in each column.
+fn merge_spellings(spellings: [[u8]], codes: [Code], dialect: Dialect) -> List<Code>? {
+  // Most columns quote all of their values or none, and then there's nothing to compare.
+  quoted = spellings.count(spelling => dialect.is_quoted(spelling))
+  if quoted == 0 or quoted == spellings.count(spelling => spelling.size > 0) { return none }
+  var values = Map<Value, ()>()
+  merged = spellings.map(spelling => Code(values.position_or_insert(dialect.value(spelling), ())))
+  if values.size == spellings.size { none } else { codes.map(code => merged[code]) }
+}
+
+// Adds a row, or the header if `row` is none, without its line ending.
 fn Table.add_record(self, edit out: List<u8>, columns: [Size], row: Int?) {
   for i, position in columns {
     if i > 0 { out.push(@dialect.delimiter) }

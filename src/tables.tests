@@ -59,3 +59,9 @@ test "every short file that can be read is written back exactly" {
     }
   }
 }
+
+test "rows with one value share a code, however they quote it" {
+  column = read_table("a\nx\n\"x\"\n\n\"\"\nx\n", Dialect {}).columns[0]
+  expect column.codes == [0, 1, 2, 3, 0]
+  expect column.value_codes() == [0, 0, 1, 2, 0]
+}

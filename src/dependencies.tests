@@ -1,0 +1,55 @@
+import ./cells { Dialect }
+import ./samples { Cell, Sample }
+
+fn discover_in(text: Str, search: Search = Search {}) -> Findings {
+  discover(tables.read_table(text, Dialect {}), search)
+}
+
+fn Findings.fixed_by(self, key: [Size]) -> List<Size> {
+  (@singles + @pairs).filter(finding => finding.key == key).flat_map(finding => finding.fixed)
+}
+
+test "a pair is found only for what neither of its columns determines" {
+  text = "shop,item,price,town,currency\n1,a,5,M,E\n1,b,6,M,E\n2,a,6,N,E\n2,b,6,N,E\n1,a,5,M,E\n"
+  findings = discover_in(text)
+  expect findings.constants.fixed == [4]
+  expect findings.fixed_by([0]) == [3]
+  expect findings.fixed_by([0, 1]) == [2]
+  expect discover_in(text, Search { tries_pairs: false }).pairs.is_empty()
+}
+
+test "one exception rules a dependency out, even if it's an empty value for a missing one" {
+  expect discover_in("a,b\n1,\n2,x\n1,\n").fixed_by([0]) == [1]
+  expect discover_in("a,b\n1,\n2,x\n1,\"\"\n").fixed_by([0]).is_empty()
+  expect discover_in("a,b\n1,\n2,x\n\"1\",y\n").fixed_by([0]).is_empty()
+}
+
+// The keys that a key contains.
+fn model_parts(key: [Size]) -> List<List<Size>> {
+  match key {
+    [a, b] => [[], [a], [b]]
+    [_] => [[]]
+    else => []
+  }
+}
+
+fn model_fixed(rows: [List<Cell>], width: Size, key: [Size]) -> List<Size> {
+  List.filled_by(width, column => Size(column)).filter(column => {
+    not key.has(column)
+      and samples.determines(rows, key, column)
+      and not model_parts(key).any(part => samples.determines(rows, part, column))
+  })
+}
+
+test "finds exactly what comparing every two rows does" (sample: Sample) {
+  rows = sample.rows()
+  findings = discover_in(sample.text())
+  expect findings.constants.fixed == model_fixed(rows, sample.width, [])
+  for key in samples.all_keys(sample.width) {
+    expect findings.fixed_by(key) == model_fixed(rows, sample.width, key)
+  }
+
+  for finding in findings.singles + findings.pairs {
+    expect finding.repeats == rows.size - samples.distinct_rows(rows, finding.key).size
+  }
+}
