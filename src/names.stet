@@ -1,0 +1,40 @@
+// The names that reports and descriptions use. The pieces keep the headings as they were.
+import ./tables { Table }
+
+// Returns bytes from the file as text. What isn't UTF-8 is most likely Latin-1, so it's read as
+// that.
+pub fn decode(bytes: [u8]) -> Text {
+  if bytes.utf8() is some(text) { return text }
+  var text = ""
+  for byte in bytes { text.push_char(Char(byte)) }
+  text
+}
+
+// Returns a different name for each column, even if headings are blank or repeat.
+pub fn column_names(source: Table) -> List<Text> {
+  var taken = Set<Text>()
+  for position, column in source.columns {
+    name = match source.dialect.value(column.heading) {
+      :text(bytes) if not bytes.is_empty() => decode(bytes)
+      else => "column_{position + 1}"
+    }
+
+    _ = claim_name(edit taken, name)
+  }
+
+  taken.keys()
+}
+
+// Takes this name, or else the first of name_2, name_3 and so on that's free.
+fn claim_name(edit taken: Set<Text>, wanted: Str) -> Text {
+  claim not (old taken).has(result) and taken.has(result)
+
+  var name: Text = wanted, number = 1
+  while taken.has(name) {
+    number += 1
+    name = "{wanted}_{number}"
+  }
+
+  taken.add(name)
+  name
+}
