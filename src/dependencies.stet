@@ -1,15 +1,18 @@
 // Finds which columns, alone or in pairs, fix the values of others.
 import parallel
 import ./groups { Groups, Key, Sorter, agree }
+import ./spoilers
 import ./tables { Table }
 
-pub data Search { tries_pairs: Bool = true }
+pub data Search { tries_pairs: Bool = true, max_exceptions: Size? = none }
 
 // What one key determines. It leaves out the columns that a part of the key determines by itself.
 pub data Finding {
   key: Key,
   repeats: Size,  // the rows whose key an earlier row has too
   fixed: List<Size>,
+  // would be fixed but for a few rows, and aren't listed for a part of the key
+  spoiled: List<Size>,
 }
 
 pub data Findings {
@@ -32,16 +35,16 @@ pub fn Findings.parts_of(self, key: [Size]) -> List<read Finding> {
 pub fn discover(source: Table, search: Search) -> Findings {
   width = source.columns.size
   all_rows = Groups.of(source, [])
-  var audit = Audit(source, [], [])
-  audit.add(source, all_rows)
-  var findings = Findings { constants: audit.finish(), singles: [], pairs: [] }
+  var audit = Audit(source, search, [], []), first_sorter = Sorter(source)
+  audit.add(source, all_rows, edit first_sorter)
+  var findings = Findings { constants: audit.finish(source), singles: [], pairs: [] }
   findings.singles = parallel.filled_by(width, column => {
     var sorter = Sorter(source)
-    examine(source, findings, [column], all_rows, column, edit sorter)
+    examine(source, search, findings, [column], all_rows, column, edit sorter)
   })
 
   if search.tries_pairs {
-    by_column = parallel.filled_by(width, column => examine_pairs(source, findings, column))
+    by_column = parallel.filled_by(width, column => examine_pairs(source, search, findings, column))
     findings.pairs = by_column.join([]).sorted_by(finding => finding.key)
   }
 
@@ -50,7 +53,7 @@ pub fn discover(source: Table, search: Search) -> Findings {
 
 // Examines the pairs in which `lead` is the column that repeats less, so that it has the fewer rows
 // to split.
-fn examine_pairs(source: Table, findings: Findings, lead: Size) -> List<Finding> {
+fn examine_pairs(source: Table, search: Search, findings: Findings, lead: Size) -> List<Finding> {
   lead_groups = Groups.of(source, [lead])
   lead_finding = findings.singles[lead]
   var sorter = Sorter(source), found = List<Finding>()
@@ -60,8 +63,8 @@ fn examine_pairs(source: Table, findings: Findings, lead: Size) -> List<Finding>
     // A column that `lead` determines splits none of its groups, so the pair would tell no more.
     if lead_finding.fixed.has(other) or findings.constants.fixed.has(other) { continue }
     key: Key = [min(lead, other), max(lead, other)]
-    finding = examine(source, findings, key, lead_groups, other, edit sorter)
-    if not finding.fixed.is_empty() { found.push(finding) }
+    finding = examine(source, search, findings, key, lead_groups, other, edit sorter)
+    if finding.fixed.size + finding.spoiled.size > 0 { found.push(finding) }
   }
 
   found
@@ -71,48 +74,77 @@ fn examine_pairs(source: Table, findings: Findings, lead: Size) -> List<Finding>
 // it goes, since most keys are ruled out by their first few.
 fn examine(
   source: Table,
+  search: Search,
   findings: Findings,
   key: Key,
   coarse: Groups,
   last: Size,
   edit sorter: Sorter,
 ) -> Finding {
-  var audit = Audit(source, key, findings.parts_of(key)), batch = Groups.empty()
+  var audit = Audit(source, search, key, findings.parts_of(key)), batch = Groups.empty()
   for index in 0..coarse.count() {
     batch.clear()
     sorter.split(coarse.get(index), source.columns[last].value_codes(), edit batch)
-    audit.add(source, batch)
+    audit.add(source, batch, edit sorter)
     if audit.suspects.is_empty() { break }
   }
 
-  audit.finish()
+  audit.finish(source)
 }
 
-// The check of one key. `suspects` are the columns that it has determined in the groups so far.
-type Audit { key: Key, repeats: Size = 0, suspects: List<Size> }
+// A column that the key may yet turn out to determine, with at most `limit` exceptions.
+type Suspect { column: Size, limit: Size, exceptions: Size = 0 }
 
-fn Audit.new(source: Table, key: Key, parts: [read Finding]) -> Audit {
-  var is_open = List.filled(source.columns.size, true)
-  for column in key { is_open[column] = false }
+// The check of one key, as far as it has got.
+type Audit { key: Key, repeats: Size = 0, suspects: List<Suspect> }
+
+fn Audit.new(source: Table, search: Search, key: Key, parts: [read Finding]) -> Audit {
+  usual_limit = spoilers.exception_limit(search.max_exceptions, source.row_count(), key.size)
+  var limits = List<Size?>.filled(source.columns.size, usual_limit)
   for part in parts {
-    for column in part.fixed { is_open[column] = false }
+    for column in part.spoiled { limits[column] = 0 }
   }
 
-  var suspects = List<Size>()
-  for column, open in is_open {
-    if open { suspects.push(column) }
+  for part in parts {
+    for column in part.fixed { limits[column] = none }
+  }
+
+  for column in key { limits[column] = none }
+  var suspects = List<Suspect>()
+  for column, open in limits {
+    if open is some(limit) { suspects.push(Suspect { column, limit }) }
   }
 
   Audit { key, suspects }
 }
 
-fn Audit.add(edit self, source: Table, batch: Groups) {
+fn Audit.add(edit self, source: Table, batch: Groups, edit sorter: Sorter) {
   @repeats += batch.repeats()
   for index in 0..batch.count() {
-    @suspects.retain(column => agree(batch.get(index), source.columns[column].codes))
+    rows = batch.get(index)
+    var has_ruled_out = false
+    for edit suspect in @suspects {
+      codes = source.columns[suspect.column].codes
+      if agree(rows, codes) { continue }
+      suspect.exceptions += sorter.count_exceptions(rows, codes, suspect.limit - suspect.exceptions)
+      if suspect.exceptions > suspect.limit { has_ruled_out = true }
+    }
+
+    if has_ruled_out {
+      @suspects.retain(suspect => suspect.exceptions <= suspect.limit)
+    }
   }
 }
 
-fn Audit.finish(take self) -> Finding {
-  Finding { key: take @key, repeats: @repeats, fixed: take @suspects }
+fn Audit.finish(take self, source: Table) -> Finding {
+  var finding = Finding { key: take @key, repeats: @repeats, fixed: [], spoiled: [] }
+  for suspect in @suspects {
+    if suspect.exceptions == 0 {
+      finding.fixed.push(suspect.column)
+    } else if spoilers.is_convincing(suspect.exceptions, @repeats, source.row_count()) {
+      finding.spoiled.push(suspect.column)
+    }
+  }
+
+  finding
 }

@@ -53,3 +53,27 @@ test "finds exactly what comparing every two rows does" (sample: Sample) {
     expect finding.repeats == rows.size - samples.distinct_rows(rows, finding.key).size
   }
 }
+
+fn model_is_spoiled(rows: [List<Cell>], key: [Size], column: Size, max_exceptions: Size) -> Bool {
+  exceptions = samples.fewest_exceptions(rows, key, column)
+  agreeing = rows.size - samples.distinct_rows(rows, key).size - exceptions
+  not key.has(column)
+    and 1 <= exceptions <= min(max_exceptions, agreeing)
+    and (not key.is_empty() or exceptions <= max(1, rows.size / 100))
+    and agreeing * 10 >= rows.size
+    and not model_parts(key).any(part => model_is_spoiled(rows, part, column, max_exceptions))
+}
+
+type FewExceptions = Int where 0 <= it <= 4
+
+test "lists the spoiled dependencies that the model does" (sample: Sample, limit: FewExceptions) {
+  rows = sample.rows()
+  findings = discover_in(sample.text(), Search { max_exceptions: limit })
+  all = [findings.constants] + findings.singles + findings.pairs
+  for key in samples.all_keys(sample.width) + [List<Size>()] {
+    for column in 0..sample.width {
+      expect all.any(finding => finding.key == key and finding.spoiled.has(column))
+        == model_is_spoiled(rows, key, column, limit)
+    }
+  }
+}

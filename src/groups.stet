@@ -95,6 +95,21 @@ pub fn Sorter.split(edit self, rows: [Row], codes: [Code], edit into: Groups) {
   @reset()
 }
 
+// Counts the rows that don't have the commonest code. It stops once the count is over `limit`.
+pub fn Sorter.count_exceptions(edit self, rows: [Row], codes: [Code], limit: Size) -> Size {
+  var commonest: u32 = 0, exceptions = 0
+  for row in rows {
+    code = codes[row]
+    if @slots[code] == 0 { @seen.push(code) }
+    @slots[code] += 1
+    if @slots[code] > commonest { commonest += 1 } else { exceptions += 1 }
+    if exceptions > limit { break }
+  }
+
+  @reset()
+  exceptions
+}
+
 fn Sorter.reset(edit self) {
   for code in @seen { @slots[code] = 0 }
   @seen.clear()

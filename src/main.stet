@@ -21,6 +21,8 @@ data Options {
   no_header: Bool,  // the first line is a row like the others
   no_quotes: Bool,  // a quotation mark is an ordinary character
   no_pairs: Bool,  // only try single columns as keys, which is much faster on a very wide file
+  // list dependencies spoiled by up to N rows (default: 1% of rows, 1 to 100)
+  max_exceptions: Size?,
 }
 
 type DelimiterName = Text
@@ -50,7 +52,9 @@ fn Options.dialect(self, input: [u8]) -> Dialect {
   Dialect { delimiter, has_quotes: not @no_quotes, has_header: not @no_header }
 }
 
-fn Options.search(self) -> Search { Search { tries_pairs: not @no_pairs } }
+fn Options.search(self) -> Search {
+  Search { tries_pairs: not @no_pairs, max_exceptions: @max_exceptions }
+}
 
 fn read_document(input: [u8], options: Options) -> Document {
   dialect = options.dialect(input)

@@ -35,6 +35,12 @@ test "analyze lists what it found" with scenarios {
       zip -> city  [3 keys]
       customer -> zip, city  [4 keys]
 
+    Dependencies that a few rows spoil, and that no split uses
+      city -> zip, but for 1 row
+        line 8: München -> 80333, not 80331 as on line 2 and 3 more
+      zip -> customer, but for 1 row
+        line 5: 80331 -> Clara Wolf, not Anna Huber as on line 2 and 2 more
+
     """
   with_tool(() => expect run_command("analyze orders.csv") == CommandResult { stdout: expected })
 }
@@ -76,5 +82,27 @@ test "a pair of columns can be a key" with scenarios {
     write_file("prices", "shop,item,price\n1,a,5\n1,b,6\n2,a,6\n2,b,6\n1,a,5\n")
     expect run_command("analyze prices").stdout.contains("  (shop, item) -> price  [4 keys]\n")
     expect not run_command("analyze prices --no-pairs").stdout.contains("(")
+  })
+}
+
+test "spoiling rows are listed by line, with missing and empty values told apart" with scenarios {
+  with_tool(() => {
+    write_file("in", "a,b\n1,\n2,\"x\ny\"\n1,\n1,\"\"\n3,p\n3,p\n3,q\n")
+    expect not run_command("analyze in").stdout.contains("a -> b")
+    expect run_command("analyze in --max-exceptions 2").stdout.ends_with("""
+        a -> b, but for 2 rows
+          line 6: 1 -> "", not (missing) as on line 2 and 1 more
+          line 9: 3 -> q, not p as on line 7 and 1 more
+
+      """)
+  })
+}
+
+test "a column that's almost constant is listed once, and not under every key" with scenarios {
+  with_tool(() => {
+    write_file("in", "a,b\n1,x\n1,x\n2,x\n2,x\n3,x\n3,y\n")
+    expect run_command("analyze in").stdout.ends_with(
+      "uses\n  b is constant, but for 1 row\n    line 7: y, not x as on line 2 and 4 more\n"
+    )
   })
 }

@@ -1,8 +1,10 @@
 // What the search found, in words.
 import printf
-import ./dependencies { Findings }
+import ./dependencies { Finding, Findings }
+import ./groups { Groups }
 import ./names
-import ./tables { Document }
+import ./spoilers { Spoiler }
+import ./tables { Column, Document, Row }
 
 pub fn describe(document: Document, findings: Findings) -> Text {
   source = document.contents
@@ -27,7 +29,66 @@ pub fn describe(document: Document, findings: Findings) -> Text {
     "{key_label(labels, finding.key)} -> {list_labels(labels, finding.fixed)}  [{keys}]"
   }))
 
+  spoiled = ([findings.constants] + findings.singles + findings.pairs)
+    .filter(finding => not finding.spoiled.is_empty())
+    .sorted_by(finding => -finding.repeats)
+  add_section(
+    edit out,
+    "Dependencies that a few rows spoil, and that no split uses",
+    spoiled.flat_map(finding => spoiler_lines(document, labels, finding)),
+  )
+
   out
+}
+
+fn spoiler_lines(document: Document, labels: [Text], finding: Finding) -> List<Text> {
+  key_groups = Groups.of(document.contents, finding.key)
+  var lines = List<Text>()
+  for column in finding.spoiled {
+    found = spoilers.find(document.contents, key_groups, column)
+    rule = if finding.key.is_empty() {
+      "{labels[column]} is constant"
+    } else {
+      "{key_label(labels, finding.key)} -> {labels[column]}"
+    }
+
+    lines.push("{rule}, but for {counted(found.size, "row")}")
+    for spoiler in found {
+      lines.push("  " + spoiler_line(document, finding.key, column, spoiler))
+    }
+  }
+
+  lines
+}
+
+fn spoiler_line(document: Document, key: [Size], column: Size, spoiler: Spoiler) -> Text {
+  columns = document.contents.columns
+  key_cells = key.map(position => cell_label(columns[position], spoiler.row)).join(", ")
+  subject = match key.size {
+    0 => ""
+    1 => "{key_cells} -> "
+    else => "({key_cells}) -> "
+  }
+
+  found = cell_label(columns[column], spoiler.row)
+  usual = cell_label(columns[column], spoiler.usual_row)
+  others = if spoiler.usual_count > 1 {
+    " and {(spoiler.usual_count - 1).with_commas()} more"
+  } else {
+    ""
+  }
+
+  "line {document.lines[spoiler.row]}: {subject}{found}, "
+    + "not {usual} as on line {document.lines[spoiler.usual_row]}{others}"
+}
+
+fn cell_label(column: Column, row: Row) -> Text {
+  spelling = column.spelling(row)
+  if spelling.is_empty() {
+    "(missing)"
+  } else {
+    printf.replace_control_chars(names.decode(spelling))
+  }
 }
 
 fn add_section(edit out: Text, title: Str, lines: [Text]) {

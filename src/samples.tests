@@ -81,3 +81,13 @@ pub fn distinct_rows(rows: [List<Cell>], key: [Size]) -> List<List<Cell>> {
 
   distinct
 }
+
+// How few rows have to go for the key to determine the column.
+pub fn fewest_exceptions(rows: [List<Cell>], key: [Size], column: Size) -> Int {
+  kept = distinct_rows(rows, key).sum(first => {
+    group = rows.filter(row => have_same_key(first, row, key))
+    Cell.all.map(cell => group.count(row => row[column] == cell)).max() else 0
+  })
+
+  rows.size - kept
+}

@@ -1,0 +1,37 @@
+import ./cells { Dialect }
+import ./samples { Sample }
+
+test "the odd row is blamed even if it comes first, and the later one in a tie" {
+  source = tables.read_table("a,b\n1,x\n2,p\n1,y\n2,q\n1,y\n", Dialect {})
+  expect find(source, Groups.of(source, [0]), 1) == [
+    Spoiler { row: 0, usual_row: 2, usual_count: 2 },
+    Spoiler { row: 3, usual_row: 1, usual_count: 1 },
+  ]
+}
+
+test "the limit is 1% of the rows, from 1 to 100, unless the user chooses" {
+  expect [5, 199, 200, 9_999, 50_000].map(rows => exception_limit(none, rows, 1))
+    == [1, 1, 2, 99, 100]
+  expect exception_limit(500, 1_000, 2) == 500
+  expect exception_limit(500, 1_000, 0) == 10
+  expect exception_limit(0, 1_000, each(0..3)) == 0
+}
+
+test "a tenth of the rows have to bear a dependency out, and no fewer than spoil it" {
+  expect is_convincing(1, 11, 100) and not is_convincing(1, 10, 100)
+  expect is_convincing(20, 40, 100) and not is_convincing(21, 41, 100)
+}
+
+test "the listed rows are the fewest that leave a perfect dependency" (sample: Sample) {
+  rows = sample.rows()
+  source = tables.read_table(sample.text(), Dialect {})
+  for key in samples.all_keys(sample.width) {
+    for column in 0..sample.width {
+      found = find(source, Groups.of(source, key), column)
+      expect found.size == samples.fewest_exceptions(rows, key, column)
+      var rest = copy rows
+      for spoiler in reverse found { _ = rest.remove(spoiler.row) }
+      expect samples.determines(rest, key, column)
+    }
+  }
+}
