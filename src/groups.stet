@@ -31,6 +31,21 @@ pub fn Groups.get(self, index: Int) -> [Row] {
 // The number of rows whose key an earlier row has too.
 pub fn Groups.repeats(self) -> Size { @rows.size - @ends.size }
 
+// The first row with each key, in order. These are the rows that a lookup table keeps.
+pub fn Groups.first_rows(self, row_count: Size) -> List<Row> {
+  var is_repeat = List.filled(row_count, false)
+  for index in 0..@count() {
+    for row in @get(index)[1..] { is_repeat[row] = true }
+  }
+
+  var rows = List<Row>()
+  for row, repeats in is_repeat {
+    if not repeats { rows.push(Row(row)) }
+  }
+
+  rows
+}
+
 pub fn Groups.clear(edit self) {
   @rows.clear()
   @ends.clear()

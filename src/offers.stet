@@ -1,0 +1,49 @@
+// What each possible split would save, in bytes of the files that `Table.write_rows` writes.
+import parallel
+import ./dependencies { Finding, Findings }
+import ./groups { Groups, Key }
+import ./tables { Column, Row, Table }
+
+// `gain` is the size of the cells that are no longer repeated once the column has moved.
+pub data Move { column: Size, gain: Int }
+
+// A lookup table that could be made. `cost` is the size of its copy of the key, and it may take any
+// of `moves`.
+pub data Offer { key: Key, cost: Int, moves: List<Move> }
+
+// Returns the offers that could pay for themselves, single columns first. A pair that determines
+// nothing of its own isn't among them, since a table for each of its columns would be no larger.
+pub fn collect(source: Table, findings: Findings) -> List<Offer> {
+  totals = parallel.map(source.columns, column => {
+    column.codes.sum(code => column.spellings[code].size + 1)
+  })
+
+  useful = (
+    findings.singles + findings.pairs.filter(finding => not finding.fixed.is_empty())
+  ).filter(finding => finding.repeats > 0)
+  parallel
+    .map(useful, finding => price(source, findings, totals, finding))
+    .filter(offer => offer.moves.sum(move => move.gain) > offer.cost)
+}
+
+fn price(source: Table, findings: Findings, totals: [Int], finding: Finding) -> Offer {
+  var movable = Set.of(finding.fixed)
+  for part in findings.parts_of(finding.key) { movable.extend(part.fixed) }
+  movable.retain(column => not finding.key.has(column))
+  rows = Groups.of(source, finding.key).first_rows(source.row_count())
+  cost = finding.key.sum(position => {
+    column = source.columns[position]
+    stored_size(column, rows) + if source.dialect.has_header { column.heading.size + 1 } else { 0 }
+  })
+
+  moves = movable.map(column => {
+    Move { column, gain: totals[column] - stored_size(source.columns[column], rows) }
+  })
+
+  Offer { key: finding.key, cost, moves }
+}
+
+// Each cell is followed by one byte, which is a delimiter or a line feed.
+fn stored_size(column: Column, rows: [Row]) -> Int {
+  rows.sum(row => column.spelling(row).size + 1)
+}
