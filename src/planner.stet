@@ -6,13 +6,24 @@ import ./offers { Offer }
 pub data Lookup { key: Key, moved: List<Size> }
 
 // The lookups are in an order that they can be joined in: each one's key is in the main table or
-// has moved to an earlier one.
-pub data Plan { lookups: List<Lookup>, saving: Int }
+// has moved to an earlier one. `is_best` says that every other plan has been ruled out.
+pub data Plan { lookups: List<Lookup>, saving: Int, is_best: Bool }
 
-pub fn plan(width: Size, offers: [Offer]) -> Plan {
-  var choice = Choice(width, offers)
-  choice.improve(offers)
-  Plan { lookups: choice.lookups(offers), saving: choice.saving }
+// Finding the best plan takes exponential time in general, so the search is given about a second.
+// It's counted in steps, so that a file is split in the same way on every machine.
+const usual_steps = 100_000_000
+const steps_per_offer = 8
+
+pub fn plan(width: Size, offers: [Offer], max_steps: Int = usual_steps) -> Plan {
+  var good = Choice(width, offers)
+  good.improve(offers)
+  var search = Exhaustive(width, offers, good, max_steps)
+  search.decide(offers, 0)
+  Plan {
+    lookups: search.best.lookups(offers),
+    saving: search.best.saving,
+    is_best: not search.was_cut_short,
+  }
 }
 
 // Where a column has moved to, and what that gains.
@@ -116,4 +127,83 @@ fn Choice.lookups(self, offers: [Offer]) -> List<Lookup> {
   moved.keys()
     .sorted_by(offer => @needed_for(offers, offer).size)
     .map(offer => Lookup { key: offers[offer].key, moved: moved[offer] })
+}
+
+// A branch-and-bound search through every choice of homes, for one that beats `best`.
+type Exhaustive {
+  best: Choice,
+  current: Choice,
+  options: List<List<Home>>,  // for each column, with the greatest gain first
+  order: List<Size>,          // the columns that can move, in the order that they're decided
+  is_decided: List<Bool>,
+  steps_left: Int,
+  was_cut_short: Bool = false,
+}
+
+fn Exhaustive.new(width: Size, offers: [Offer], best: Choice, max_steps: Int) -> Exhaustive {
+  var options = List.filled(width, List<Home>())
+  for position, offer in offers {
+    for move in offer.moves {
+      options[move.column].push(Home { offer: position, gain: move.gain })
+    }
+  }
+
+  for edit homes in options { homes.sort_by(home => -home.gain) }
+  order = List
+    .filled_by(width, column => Size(column))
+    .filter(column => not options[column].is_empty())
+    .sorted_by(column => -options[column][0].gain)
+  Exhaustive {
+    best,
+    current: Choice(width, offers),
+    options,
+    order,
+    is_decided: List.filled(width, false),
+    steps_left: max_steps,
+  }
+}
+
+// Tries every home for the columns from `depth` on. Each level takes a step for every column, so
+// the limit on steps limits the depth too.
+fn Exhaustive.decide(edit self, offers: [Offer], depth: Size) {
+  if @current.saving > @best.saving { @best = @current }
+  if depth == @order.size or @current.saving + @most_to_gain(offers) <= @best.saving { return }
+  if @steps_left <= 0 {
+    @was_cut_short = true
+    return
+  }
+
+  column = @order[depth]
+  @is_decided[column] = true
+  for home in copy @options[column] {
+    if @was_cut_short { break }
+    if @current.needed_for(offers, home.offer).has(column) { continue }
+    @current.place(offers, column, home)
+    @decide(offers, depth + 1)
+    @current.place(offers, column, none)
+  }
+
+  @decide(offers, depth + 1)
+  @is_decided[column] = false
+}
+
+// No choice for the undecided columns can save more than this. Each is given its best home, and
+// pays its share of any table that isn't paid for yet, as if all that can join it did.
+fn Exhaustive.most_to_gain(edit self, offers: [Offer]) -> Int {
+  var most = List.filled(@options.size, 0)
+  @steps_left -= most.size
+  for position, offer in offers {
+    @steps_left -= offer.moves.size + steps_per_offer
+    needed = @current.needed_for(offers, position)
+    open = offer.moves.filter(move => not @is_decided[move.column] and not needed.has(move.column))
+    total = open.sum(move => move.gain)
+    cost = if @current.loads[position] == 0 { offer.cost } else { 0 }
+    if total <= cost { continue }
+    for move in open {
+      share = Int(i128(cost) * move.gain / total)
+      most[move.column] = max(most[move.column], move.gain - share)
+    }
+  }
+
+  most.sum()
 }

@@ -1,3 +1,4 @@
+import random
 import ./offers { Move }
 
 fn offer(key: Key, cost: Int, gains: [(Size, Int)]) -> Offer {
@@ -19,4 +20,66 @@ test "the greatest single saving gives way to two that add up to more" {
   found = plan(3, [offer([0], 1, [(2, 60)]), offer([1], 1, [(0, 60)]), offer([2], 1, [(0, 70)])])
   expect found.lookups == [Lookup { key: [1], moved: [0] }, Lookup { key: [0], moved: [2] }]
   expect found.saving == 118
+}
+
+// What it saves to give the columns these offers, or none if they couldn't be joined again.
+fn model_saving(offers: [Offer], homes: [Size?]) -> Int? {
+  var is_known = homes.map(home => home is none), saving = 0
+  for _ in homes {
+    for column, home in homes {
+      if home is some(at) and offers[at].key.all(part => is_known[part]) { is_known[column] = true }
+    }
+  }
+
+  if is_known.has(false) { return none }
+  for at, offer in offers {
+    taken = offer.moves.filter(move => homes[move.column] == at)
+    if not taken.is_empty() { saving += taken.sum(move => move.gain) - offer.cost }
+  }
+
+  saving
+}
+
+fn model_best(offers: [Offer], homes: List<Size?>) -> Int {
+  if homes.size == 5 { return model_saving(offers, homes) else 0 }
+  var next = copy homes
+  next.push(none)
+  var best = model_best(offers, next)
+  for at, offer in offers {
+    if offer.moves.any(move => move.column == homes.size) {
+      next[homes.size] = at
+      best = max(best, model_best(offers, next))
+    }
+  }
+
+  best
+}
+
+test "no plan saves more than one that's said to be the best" {
+  var rng = random.new(1), improved = 0
+  for _ in 0..400 {
+    offers = List.filled_by(2 + rng.below(5), _ => random_offer(edit rng))
+    best = model_best(offers, [])
+    found = plan(5, offers)
+    expect found.is_best and found.saving == best
+    hurried = plan(5, offers, max_steps: 0)
+    expect hurried.saving == best or (hurried.saving < best and not hurried.is_best)
+    if hurried.saving < best { improved += 1 }
+  }
+
+  // Some of these have to need the exhaustive search, or it wouldn't be tested.
+  expect improved >= 3
+}
+
+fn random_offer(edit rng: random.Rng) -> Offer {
+  var key: Key = [rng.below(5), rng.below(5)], moves = List<Move>()
+  key.sort()
+  key.dedup()
+  for column in 0..5 {
+    if not key.has(column) and rng.below(3) > 0 {
+      moves.push(Move { column, gain: 1 + rng.below(20) })
+    }
+  }
+
+  Offer { key, cost: 1 + rng.below(20), moves }
 }
