@@ -25,6 +25,23 @@ pub fn column_names(source: Table) -> List<Text> {
   taken.keys()
 }
 
+// Two of these fit in a file's name on any system.
+const max_stem_part = 60
+
+// Returns a name such as by_zip for the lookup table with this key, which is safe on any system
+// whatever the headings hold.
+pub fn file_stem(edit taken: Set<Text>, key: [Text]) -> Text {
+  var stem = "by"
+  for name in key {
+    stem.push('_')
+    for character in name.first_bytes(max_stem_part).lower_ascii().chars {
+      stem.push_char(if character is 'a'..='z' | '0'..='9' { character } else { '_' })
+    }
+  }
+
+  claim_name(edit taken, stem)
+}
+
 // Takes this name, or else the first of name_2, name_3 and so on that's free.
 fn claim_name(edit taken: Set<Text>, wanted: Str) -> Text {
   claim not (old taken).has(result) and taken.has(result)

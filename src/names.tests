@@ -9,3 +9,10 @@ test "every column gets a name of its own" {
 
 expect decode(['S', 0xfc, 'd']) == "Süd"
 expect decode("Süd") == "Süd"
+
+test "a file's name is safe, short and different from the others, whatever the case" {
+  var taken = Set<Text>()
+  expect file_stem(edit taken, ["Zip", "../x"]) == "by_zip____x"
+  expect file_stem(edit taken, ["ZIP", "öäüx"]) == "by_zip____x_2"
+  expect file_stem(edit taken, ["a".repeat(500)]).size == 63
+}

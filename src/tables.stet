@@ -57,6 +57,16 @@ pub fn Column.value_codes(self) -> [Code] {
   if @merged_codes is some(merged) { merged } else { @codes }
 }
 
+// Returns a column with the cells of these rows, which may repeat.
+pub fn Column.select(self, rows: [Row]) -> Column {
+  Column {
+    heading: @heading,
+    spellings: @spellings,
+    codes: rows.map(row => @codes[row]),
+    merged_codes: @merged_codes.map(merged => rows.map(row => merged[row])),
+  }
+}
+
 pub fn Table.row_count(self) -> Size { @columns[0].codes.size }
 
 // Reads a file from outside, which may start with a byte-order mark and blank lines.

@@ -1,0 +1,98 @@
+import ./cells { Dialect }
+import ./dependencies { Search }
+import ./offers
+import ./planner { Lookup }
+import ./samples { Cell, Sample }
+
+fn plan_for(document: Document) -> Plan {
+  source = document.contents
+  findings = dependencies.discover(source, Search {})
+  planner.plan(source.columns.size, offers.collect(source, findings))
+}
+
+fn split_text(input: [u8], dialect: Dialect = Dialect {}) -> Pieces {
+  document = tables.read_document(input, dialect)
+  make_pieces(input, document, plan_for(document))
+}
+
+fn Pieces.text_of(self, file: Str) -> Text { @files[file].utf8_lossy() }
+
+test "a key that has moved is referenced by the table that it's in now" {
+  rows = "1,80331,Oberbayern\n2,80331,Oberbayern\n3,,Unterfranken\n4,,Unterfranken\n"
+  pieces = split_text("id,zip,region\n" + rows.repeat(4))
+  expect pieces.text_of("main.csv") == "id\n" + "1\n2\n3\n4\n".repeat(4)
+  expect pieces.text_of("by_id.csv") == "id,zip\n1,80331\n2,80331\n3,\n4,\n"
+  expect pieces.text_of("by_zip.csv") == "zip,region\n80331,Oberbayern\n,Unterfranken\n"
+  expect pieces.described.lookups.map(lookup => (lookup.rows, lookup.key)) == [
+    (4, [KeyColumn { column: "id", referenced_by: "main.csv", has_missing: false }]),
+    (2, [KeyColumn { column: "zip", referenced_by: "by_id.csv", has_missing: true }]),
+  ]
+}
+
+test "a plan that uses a dependency with one exception gives no pieces" {
+  input = "a,b\n1,\n1,\n1,\"\"\n"
+  plan = Plan { lookups: [Lookup { key: [0], moved: [1] }], saving: 0, is_best: true }
+  pieces = cut(input, tables.read_document(input, Dialect {}), plan)
+  expect not join.rebuilds(pieces.files, input)
+}
+
+test "a last row that's left with only a missing value survives" {
+  input = "a,b\r" + ",Regensburg\r1,Ingolstadt\r".repeat(3) + ",Regensburg"
+  pieces = split_text(input)
+  expect pieces.text_of("main.csv") == "a\n\n1\n\n1\n\n1\n\n"
+  expect join.rebuild(pieces.files) == input.bytes
+}
+
+test "bytes that aren't UTF-8 come back as they were" {
+  input = concat(["k,Stra", [0xdf], "e\n1,M", [0xfc], "nchen\n1,M", [0xfc], "nchen\n"])
+  pieces = split_text(input)
+  expect pieces.described.lookups[0].columns == ["Straße"]
+  expect join.rebuild(pieces.files) == input
+}
+
+test "any sample comes back exactly" (sample: Sample, has_header: Bool, is_from_windows: Bool) {
+  var input = sample.text()
+  if is_from_windows {
+    input = "\u{feff}" + input.replace("\n", "\r\n").trim_suffix("\r\n")
+  }
+
+  expect join.rebuild(split_text(input, Dialect { has_header }).files) == input.bytes
+}
+
+// The size of a file with these columns and rows. Every heading is two bytes long.
+fn model_size(rows: [List<Cell>], columns: [Size]) -> Int {
+  columns.sum(column => 3 + rows.sum(row => row[column].spelling.size + 1))
+}
+
+// The least that the tables can add up to. It takes columns out of the main table one at a time, by
+// any key that's still there, in every order. `paid` has the keys that already have a table.
+fn model_smallest(rows: [List<Cell>], kept: [Size], paid: List<List<Size>>, width: Size) -> Int {
+  var smallest = model_size(rows, kept)
+  for key in samples.all_keys(width) {
+    if not key.all(column => kept.has(column)) { continue }
+    distinct = samples.distinct_rows(rows, key)
+    for column in kept {
+      if key.has(column) or not samples.determines(rows, key, column) { continue }
+      added = model_size(distinct, [column])
+        + if paid.has(key) { 0 } else { model_size(distinct, key) }
+      rest = model_smallest(rows, kept.filter(other => other != column), paid + [key], width)
+      smallest = min(smallest, added + rest)
+    }
+  }
+
+  smallest
+}
+
+test "the tables are as small as any splits can make them" (sample: Sample) {
+  rows = sample.rows()
+  input = sample.text()
+  document = tables.read_document(input, Dialect {})
+  plan = plan_for(document)
+  pieces = make_pieces(input, document, plan)
+  size = pieces.described.table_files().sum(file => pieces.files[file].size)
+  expect plan.is_best and size == input.size - plan.saving
+  expect size == model_smallest(rows, List.filled_by(sample.width, i => Size(i)), [], sample.width)
+  for lookup in plan.lookups {
+    expect lookup.moved.all(column => samples.determines(rows, lookup.key, column))
+  }
+}
