@@ -21,6 +21,8 @@ pub data Findings {
   pairs: List<Finding>,    // only those that found something
 }
 
+pub fn Findings.all(self) -> List<Finding> { [@constants] + @singles + @pairs }
+
 // The findings for the keys that this one contains.
 pub fn Findings.parts_of(self, key: [Size]) -> List<read Finding> {
   var parts = List<read Finding>()

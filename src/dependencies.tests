@@ -69,7 +69,7 @@ type FewExceptions = Int where 0 <= it <= 4
 test "lists the spoiled dependencies that the model does" (sample: Sample, limit: FewExceptions) {
   rows = sample.rows()
   findings = discover_in(sample.text(), Search { max_exceptions: limit })
-  all = [findings.constants] + findings.singles + findings.pairs
+  all = findings.all()
   for key in samples.all_keys(sample.width) + [List<Size>()] {
     for column in 0..sample.width {
       expect all.any(finding => finding.key == key and finding.spoiled.has(column))

@@ -1,12 +1,17 @@
 // The command line, and all of the reading and writing of files.
 import cli
 import csv
+import file_trees
 import io
 import system
 import ./cells { Delimiter, Dialect }
-import ./dependencies { Search }
+import ./dependencies { Findings, Search }
+import ./offers
+import ./planner { Plan }
 import ./report
-import ./tables { Document }
+import ./schema { Files }
+import ./split
+import ./tables { Document, Table }
 
 const program = "tablesplit"
 
@@ -14,7 +19,8 @@ const program = "tablesplit"
 data CommandLine { command: Command }
 
 type Command =
-  | analyze(file: cli.File, Options)  // list the dependencies in a file
+  | analyze(file: cli.File, Options)  // list a file's dependencies, and the rows that spoil some
+  | split(file: cli.File, folder: cli.File, Options)  // write the smaller files to a new folder
 
 data Options {
   delimiter: DelimiterName?,  // the character between cells, or "tab" (default: guessed)
@@ -69,18 +75,46 @@ fn read_document(input: [u8], options: Options) -> Document {
   }
 }
 
+fn study(source: Table, options: Options) -> (Findings, Plan) {
+  findings = dependencies.discover(source, options.search())
+  (findings, planner.plan(source.columns.size, offers.collect(source, findings)))
+}
+
 fn analyze(file: Path, options: Options) {
   claim never uses files except [io.read]
 
   input = io.read(file)
   document = read_document(input, options)
-  findings = dependencies.discover(document.contents, options.search())
-  io.with_stdout(add => add(report.describe(document, findings)))
+  (findings, plan) = study(document.contents, options)
+  io.with_stdout(add => add(report.describe(document, findings, plan)))
+}
+
+fn split_file(file: Path, folder: Path, options: Options) {
+  // The save would refuse too, but only after a search that may be long.
+  if io.exists(folder) { fail io.error(folder, :exists) }
+  input = io.read(file)
+  document = read_document(input, options)
+  (findings, plan) = study(document.contents, options)
+  pieces = split.make_pieces(input, document, plan)
+  save_folder(folder, pieces.files, report.describe(document, findings, plan))
+  io.with_stdout(add => add(report.summarize(findings, plan, pieces)))
+}
+
+// The folder appears whole or not at all, and only if nothing has its name.
+fn save_folder(folder: Path, files: Files, report_text: Str) {
+  options = system.TreeOptions { max_total_bytes: Size.largest(), mode: 0o666 }
+  file_trees.save_tree_with(folder, options, (edit tree) => {
+    for name, contents in files { tree.add_file(name, add => add(contents)) }
+    tree.add_file(report.file_name, add => add(report_text))
+  }) catch e {
+    fail Failure { message: "couldn't save the pieces: {e}" }
+  }
 }
 
 fn run(command: Command) {
   match command {
     :analyze(file, options) => analyze(file.path(), options)
+    :split(file, folder, options) => split_file(file.path(), folder.path(), options)
   }
 }
 

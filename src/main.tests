@@ -1,5 +1,7 @@
 // These tests run the real main on a simulated machine.
-import server/scenarios { CommandResult, run_command, write_file }
+import server/scenarios {
+  CommandResult, check_all_or_nothing, check_concurrent, read_file, run_command, write_file,
+}
 
 const orders = """
   order,customer,zip,city,item,currency
@@ -24,6 +26,9 @@ fn refusal(message: Str) -> CommandResult {
 test "analyze lists what it found" with scenarios {
   expected = """
     7 rows of 6 columns, separated by ','
+
+    The best splits save 31 bytes
+      zip -> city, currency
 
     Constant columns
       currency
@@ -105,4 +110,41 @@ test "a column that's almost constant is listed once, and not under every key" w
       "uses\n  b is constant, but for 1 row\n    line 7: y, not x as on line 2 and 4 more\n"
     )
   })
+}
+
+test "split writes the tables, their description and the report" with scenarios {
+  summary = """
+    The best splits save 31 bytes
+
+    file        rows  bytes  key  columns
+    main.csv       7    187       order, customer, zip, item
+    by_zip.csv     3     76  zip  city, currency
+
+    The tables take 263 bytes, and the original 294.
+    A few rows spoil 2 dependencies. See report.txt.
+
+    """
+  with_tool(() => {
+    expect run_command("split orders.csv out") == CommandResult { stdout: summary }
+    expect read_file("out/by_zip.csv")
+      == "zip,city,currency\n80331,München,EUR\n90402,Nürnberg,EUR\n80333,München,EUR\n"
+    expect read_file("out/report.txt") == run_command("analyze orders.csv").stdout
+    expect read_file("orders.csv") == orders
+  })
+}
+
+test "split replaces nothing, and writes nothing for a damaged file" with scenarios {
+  with_tool(() => {
+    write_file("taken/main.csv", "mine")
+    expect run_command("split orders.csv taken") == refusal(`"taken": it already exists`)
+    expect run_command("split orders.csv orders.csv") == refusal(`"orders.csv": it already exists`)
+    expect read_file("taken/main.csv") == "mine" and read_file("orders.csv") == orders
+    write_file("damaged", "a,b\n1\n")
+    expect run_command("split damaged out").exit_code == 1
+    expect run_command("split orders.csv out").exit_code == 0
+  })
+}
+
+test "whatever fails, the folder is whole or absent" with scenarios {
+  with_tool(() => check_all_or_nothing("split orders.csv out"))
 }

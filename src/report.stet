@@ -1,12 +1,17 @@
-// What the search found, in words.
+// What the search found and what the split made, in words.
 import printf
+import unicode
 import ./dependencies { Finding, Findings }
 import ./groups { Groups }
 import ./names
+import ./planner { Plan }
+import ./split { Pieces }
 import ./spoilers { Spoiler }
 import ./tables { Column, Document, Row }
 
-pub fn describe(document: Document, findings: Findings) -> Text {
+pub const file_name = "report.txt"
+
+pub fn describe(document: Document, findings: Findings, plan: Plan) -> Text {
   source = document.contents
   labels = names.column_names(source).map(name => printf.replace_control_chars(name))
   var out = "{counted(source.row_count(), "row")} of {counted(source.columns.size, "column")}, "
@@ -14,6 +19,11 @@ pub fn describe(document: Document, findings: Findings) -> Text {
 
   // With fewer than two rows, everything would be constant and unique.
   if source.row_count() < 2 { return out }
+  out += "\n{verdict(plan)}\n"
+  for lookup in plan.lookups {
+    out += "  {key_label(labels, lookup.key)} -> {list_labels(labels, lookup.moved)}\n"
+  }
+
   add_section(edit out, "Constant columns", findings.constants.fixed.map(column => labels[column]))
   found = (findings.singles + findings.pairs).filter(finding => not finding.fixed.is_empty())
   add_section(
@@ -29,7 +39,7 @@ pub fn describe(document: Document, findings: Findings) -> Text {
     "{key_label(labels, finding.key)} -> {list_labels(labels, finding.fixed)}  [{keys}]"
   }))
 
-  spoiled = ([findings.constants] + findings.singles + findings.pairs)
+  spoiled = findings.all()
     .filter(finding => not finding.spoiled.is_empty())
     .sorted_by(finding => -finding.repeats)
   add_section(
@@ -39,6 +49,43 @@ pub fn describe(document: Document, findings: Findings) -> Text {
   )
 
   out
+}
+
+pub fn summarize(findings: Findings, plan: Plan, pieces: Pieces) -> Text {
+  described = pieces.described
+  var rows: List<List<Text>> = [["file", "rows", "bytes", "key", "columns"]]
+  rows.push(file_row(pieces, described.main.file, described.main.rows, [], described.main.columns))
+  for lookup in described.lookups {
+    key = lookup.key.map(part => part.column)
+    rows.push(file_row(pieces, lookup.file, lookup.rows, key, lookup.columns))
+  }
+
+  size = described.table_files().sum(file => pieces.files[file].size)
+  spoiled = findings.all().sum(finding => finding.spoiled.size)
+  var out = "{verdict(plan)}\n\n{unicode.format_table(rows, [:left, :right, :right])}\n"
+  out += "The tables take {counted(size, "byte")}, "
+  out += "and the original {described.original.bytes.with_commas()}.\n"
+  if spoiled > 0 {
+    out += "A few rows spoil {spoiled.with_noun("dependency", "dependencies")}. See {file_name}.\n"
+  }
+
+  out
+}
+
+fn file_row(pieces: Pieces, file: Str, rows: Size, key: [Text], columns: [Text]) -> List<Text> {
+  size = pieces.files[file].size
+  [file, rows.with_commas(), size.with_commas(), key.join(", "), columns.join(", ")]
+}
+
+fn verdict(plan: Plan) -> Text {
+  if plan.lookups.is_empty() and plan.is_best { return "No split saves any space" }
+  splits = if plan.is_best {
+    "The best splits"
+  } else {
+    "There were too many ways to split this to try them all. The best that were found"
+  }
+
+  "{splits} save {counted(plan.saving, "byte")}"
 }
 
 fn spoiler_lines(document: Document, labels: [Text], finding: Finding) -> List<Text> {
