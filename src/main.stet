@@ -6,6 +6,7 @@ import io
 import system
 import ./cells { Delimiter, Dialect }
 import ./dependencies { Findings, Search }
+import ./join
 import ./offers
 import ./planner { Plan }
 import ./report
@@ -21,6 +22,7 @@ data CommandLine { command: Command }
 type Command =
   | analyze(file: cli.File, Options)  // list a file's dependencies, and the rows that spoil some
   | split(file: cli.File, folder: cli.File, Options)  // write the smaller files to a new folder
+  | join(folder: cli.File, JoinOptions)  // rebuild the original from such a folder
 
 data Options {
   delimiter: DelimiterName?,  // the character between cells, or "tab" (default: guessed)
@@ -31,11 +33,16 @@ data Options {
   max_exceptions: Size?,
 }
 
+data JoinOptions {
+  out: cli.File?,  // save it as this new file (default: print it)
+}
+
 type DelimiterName = Text
   where parse_delimiter(it) is not none, "must be \"tab\" or one ASCII character, and not a quote"
 
 CommandLine is cli.Cli { command as "COMMAND" }
 Options is cli.Cli { delimiter as "-d --delimiter CHARACTER" }
+JoinOptions is cli.Cli { out as "-o --out FILE" }
 
 // Why a run failed, as the user is told.
 data Failure { message: Text }
@@ -111,10 +118,24 @@ fn save_folder(folder: Path, files: Files, report_text: Str) {
   }
 }
 
+fn join_folder(path: Path, out: Path?) {
+  // A Folder doesn't follow links or leave itself, whatever names the description gives.
+  folder = io.Folder.open_to_read(path)
+  var files = Files()
+  files[schema.file_name] = folder.read(schema.file_name)
+  for name in join.read_schema(files[schema.file_name]).table_files() {
+    files[name] = folder.read(name)
+  }
+
+  original = join.rebuild(files)
+  if out is some(file) { io.save_new(file, original) } else { io.with_stdout(add => add(original)) }
+}
+
 fn run(command: Command) {
   match command {
     :analyze(file, options) => analyze(file.path(), options)
     :split(file, folder, options) => split_file(file.path(), folder.path(), options)
+    :join(folder, options) => join_folder(folder.path(), options.out?.path())
   }
 }
 
@@ -123,6 +144,7 @@ fn main() -> u8 {
   run(command_line.command) catch e {
     message = match e {
       Failure(failure) => failure.message
+      join.Damage(damage) => "{damage}"
       io.Error(failure) => "{failure}"
     }
 

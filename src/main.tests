@@ -148,3 +148,66 @@ test "split replaces nothing, and writes nothing for a damaged file" with scenar
 test "whatever fails, the folder is whole or absent" with scenarios {
   with_tool(() => check_all_or_nothing("split orders.csv out"))
 }
+
+test "of two splits into one folder, one wins whole" with scenarios {
+  with_tool(() => {
+    write_file("other.csv", "a,b\n1,2\n")
+    check_concurrent("split orders.csv out", "split other.csv out", reads: ["join out"])
+  })
+}
+
+test "join prints the original, or saves it as a new file" with scenarios {
+  with_tool(() => {
+    expect run_command("split orders.csv out").exit_code == 0
+    expect run_command("join out") == CommandResult { stdout: orders }
+    expect run_command("join out -o again.csv") == CommandResult {}
+    expect read_file("again.csv") == orders
+    expect run_command("join out -o out/main.csv") == refusal(`"out/main.csv": it already exists`)
+  })
+}
+
+test "join remembers the options that the file was split with" with scenarios {
+  input = "1\t\"Weird Al\" Yankovic\r\n".repeat(3) + "\r\n"
+  with_tool(() => {
+    write_file("in", input)
+    expect run_command("split in out --no-header --no-quotes").exit_code == 0
+    expect read_file("out/by_column_1.tsv") == "1\t\"Weird Al\" Yankovic\n"
+    expect run_command("join out") == CommandResult { stdout: input }
+  })
+}
+
+test "a file with a header and no rows comes back too" with scenarios {
+  with_tool(() => {
+    write_file("in", "a,b")
+    expect run_command("split in out").stdout.starts_with("No split saves any space\n")
+    expect run_command("join out") == CommandResult { stdout: "a,b" }
+  })
+}
+
+test "join writes nothing from pieces that were changed" with scenarios {
+  with_tool(() => {
+    expect run_command("split orders.csv out").exit_code == 0
+    write_file("out/by_zip.csv", "zip,city,currency\n80331,M,EUR\n90402,N,EUR\n80333,M,EUR\n")
+    expect run_command(each("join out", "join out -o again.csv"))
+      == refusal("schema.json: the pieces no longer join to a file with the original's checksum")
+    expect read_file("again.csv") is none
+  })
+}
+
+test "a description can't name a file outside its folder" with scenarios {
+  with_tool(() => {
+    expect run_command("split orders.csv out").exit_code == 0
+    description = read_file("out/schema.json") else panic("the split wrote it")
+    write_file("out/schema.json", description.replace("main.csv", "../orders.csv"))
+    result = run_command("join out")
+    expect result.exit_code == 1 and result.stdout == ""
+    expect result.stderr.contains("a path in a folder can't have . or .. as a name")
+  })
+}
+
+test "whatever fails, the rebuilt file is whole or absent" with scenarios {
+  with_tool(() => {
+    expect run_command("split orders.csv out").exit_code == 0
+    check_all_or_nothing("join out -o again.csv")
+  })
+}

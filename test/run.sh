@@ -23,6 +23,22 @@ printf 'zip,city\n80331,Muenchen\n90402,Nuernberg\n80331,Muenchen\n' > in
 expect_exit 0 "$PROGRAM" analyze in
 expect_text out 'zip -> city'
 
+expect_exit 0 "$PROGRAM" split in pieces/
+expect_exit 0 "$PROGRAM" join pieces
+cmp in out
+expect_exit 0 "$PROGRAM" join pieces --out rebuilt
+cmp in rebuilt
+
+# The input may be a pipe, as it is when it's being decompressed.
+cat in | expect_exit 0 "$PROGRAM" split /dev/stdin piped
+diff -r pieces piped
+
+# A folder from someone else can't make the join read through a link.
+mv piped/main.csv elsewhere
+ln -s ../elsewhere piped/main.csv
+expect_exit 1 "$PROGRAM" join piped
+expect_text err link
+
 expect_exit 1 "$PROGRAM" analyze missing
 expect_text err 'no such file or folder'
 
