@@ -50,6 +50,9 @@ ReadError is Shown {
 const byte_order_mark = "\u{feff}"
 const line_breaks = ascii_set("\r\n")
 
+// Cells are looked up in batches, so that each core can take its own columns.
+const batch_cells = 1 << 20
+
 pub fn Column.spelling(self, row: Int) -> [u8] { @spellings[@codes[row]] }
 
 // Like `codes`, but rows with one value have one code, whether or not they quote it.
@@ -85,8 +88,8 @@ pub fn read_table(input: [u8], dialect: Dialect) -> Table { read_from(input, 0, 
 fn read_from(input: [u8], start: Size, dialect: Dialect) -> Document {
   if start == input.size { fail ReadError { line: 1, problem: :empty } }
   var layout = Layout { preamble: input[..start].utf8_lossy(), endings: [] }
-  var builders = List<ColumnBuilder>(), record = List<[u8]>(), lines = List<Size>()
-  var at = start, line = 1 + layout.preamble.count("\n")
+  var builders = List<ColumnBuilder>(), record = List<[u8]>(), pending = List<[u8]>()
+  var lines = List<Size>(), at = start, line = 1 + layout.preamble.count("\n")
   while at < input.size {
     record_size = read_record(input[at..], dialect, edit record) catch problem {
       fail ReadError { line, problem: :bad_quotes(problem) }
@@ -103,7 +106,7 @@ fn read_from(input: [u8], start: Size, dialect: Dialect) -> Document {
 
     if not is_header {
       if lines.size == Row.max_value() { fail ReadError { line, problem: :too_many_rows } }
-      for i, cell in record { builders[i].add(cell) }
+      pending.extend(record)
       lines.push(line)
     }
 
@@ -112,6 +115,13 @@ fn read_from(input: [u8], start: Size, dialect: Dialect) -> Document {
     next = at + record_size + ending.size
     line += max(1, input[at..next].count(byte => byte == '\n'))
     at = next
+    if pending.size >= batch_cells or at == input.size {
+      builders.parallel_each((position, edit builder) => {
+        for i in position..pending.size by record.size { builder.add(pending[i]) }
+      })
+
+      pending.clear()
+    }
   }
 
   var columns = List<Column>()

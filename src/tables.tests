@@ -65,3 +65,10 @@ test "rows with one value share a code, however they quote it" {
   expect column.codes == [0, 1, 2, 3, 0]
   expect column.value_codes() == [0, 0, 1, 2, 0]
 }
+
+test "a file of several batches is read whole" {
+  input = "a,b,c\n" + "1,2,3\n4,,3\n".repeat(batch_cells / 5)
+  document = read_document(input, Dialect {})
+  expect document.contents.columns.map(column => column.spellings.size) == [2, 2, 1]
+  expect document.contents.write_document(document.layout) == input.bytes
+}
