@@ -2,7 +2,7 @@
 import parallel
 import ./groups { Groups, Key, Sorter, agree }
 import ./spoilers
-import ./tables { Table }
+import ./tables { Code, Table }
 
 pub data Search { tries_pairs: Bool = true, max_exceptions: Size? = none }
 
@@ -11,8 +11,7 @@ pub data Finding {
   key: Key,
   repeats: Size,  // the rows whose key an earlier row has too
   fixed: List<Size>,
-  // would be fixed but for a few rows, and aren't listed for a part of the key
-  spoiled: List<Size>,
+  spoiled: List<Size>,  // the columns that would be fixed but for a few rows
 }
 
 pub data Findings {
@@ -38,34 +37,38 @@ pub fn discover(source: Table, search: Search) -> Findings {
   width = source.columns.size
   all_rows = Groups.of(source, [])
   var audit = Audit(source, search, [], []), first_sorter = Sorter(source)
-  audit.add(source, all_rows, edit first_sorter)
+  audit.check(source, all_rows, none, edit first_sorter)
   var findings = Findings { constants: audit.finish(source), singles: [], pairs: [] }
+  inquiry = Inquiry { source, search, whole_rows: groups.whole_row_codes(source) }
   findings.singles = parallel.filled_by(width, column => {
     var sorter = Sorter(source)
-    examine(source, search, findings, [column], all_rows, column, edit sorter)
+    inquiry.examine(findings, [column], all_rows, column, edit sorter)
   })
 
   if search.tries_pairs {
-    by_column = parallel.filled_by(width, column => examine_pairs(source, search, findings, column))
+    by_column = parallel.filled_by(width, column => inquiry.examine_pairs(findings, column))
     findings.pairs = by_column.join([]).sorted_by(finding => finding.key)
   }
 
   findings
 }
 
+// What's the same for every key.
+type Inquiry { source: read Table, search: Search, whole_rows: List<Code> }
+
 // Examines the pairs in which `lead` is the column that repeats less, so that it has the fewer rows
 // to split.
-fn examine_pairs(source: Table, search: Search, findings: Findings, lead: Size) -> List<Finding> {
-  lead_groups = Groups.of(source, [lead])
+fn Inquiry.examine_pairs(self, findings: Findings, lead: Size) -> List<Finding> {
+  lead_groups = Groups.of(@source, [lead])
   lead_finding = findings.singles[lead]
-  var sorter = Sorter(source), found = List<Finding>()
+  var sorter = Sorter(@source), found = List<Finding>()
   for other, other_finding in findings.singles {
     if (other_finding.repeats, other) <= (lead_finding.repeats, lead) { continue }
 
     // A column that `lead` determines splits none of its groups, so the pair would tell no more.
     if lead_finding.fixed.has(other) or findings.constants.fixed.has(other) { continue }
     key: Key = [min(lead, other), max(lead, other)]
-    finding = examine(source, search, findings, key, lead_groups, other, edit sorter)
+    finding = @examine(findings, key, lead_groups, other, edit sorter)
     if finding.fixed.size + finding.spoiled.size > 0 { found.push(finding) }
   }
 
@@ -74,24 +77,46 @@ fn examine_pairs(source: Table, search: Search, findings: Findings, lead: Size) 
 
 // Examines the key whose groups are those of `coarse`, split by the column `last`. It makes them as
 // it goes, since most keys are ruled out by their first few.
-fn examine(
-  source: Table,
-  search: Search,
+fn Inquiry.examine(
+  self,
   findings: Findings,
   key: Key,
   coarse: Groups,
   last: Size,
   edit sorter: Sorter,
 ) -> Finding {
-  var audit = Audit(source, search, key, findings.parts_of(key)), batch = Groups.empty()
+  var audit = Audit(@source, @search, key, findings.parts_of(key)), batch = Groups.empty()
+  var witness: [Code]? = none, next_review = 0
   for index in 0..coarse.count() {
+    // Fewer suspects may have a better witness. Looking for one is slow, so it's done ever less.
+    if audit.repeats >= next_review {
+      witness = @best_witness(findings, audit.suspects)
+      next_review = 2 * audit.repeats + 1
+    }
+
     batch.clear()
-    sorter.split(coarse.get(index), source.columns[last].value_codes(), edit batch)
-    audit.add(source, batch, edit sorter)
+    sorter.split(coarse.get(index), @source.columns[last].value_codes(), edit batch)
+    audit.check(@source, batch, witness, edit sorter)
     if audit.suspects.is_empty() { break }
   }
 
-  audit.finish(source)
+  audit.finish(@source)
+}
+
+// Returns the codes of a *witness*: rows that agree in it agree in every suspect. Many pairs of a
+// customer's columns identify the customer, and checking its id stands in for all of the others.
+fn Inquiry.best_witness(self, findings: Findings, suspects: [Suspect]) -> [Code] {
+  from self
+
+  var codes: [Code] = @whole_rows, most_repeats = 0
+  for column, single in findings.singles {
+    if single.repeats <= most_repeats or single.fixed.size + 1 < suspects.size { continue }
+    if suspects.all(suspect => suspect.column == column or single.fixed.has(suspect.column)) {
+      (codes, most_repeats) = (@source.columns[column].codes, single.repeats)
+    }
+  }
+
+  codes
 }
 
 // A column that the key may yet turn out to determine, with at most `limit` exceptions.
@@ -120,10 +145,11 @@ fn Audit.new(source: Table, search: Search, key: Key, parts: [read Finding]) -> 
   Audit { key, suspects }
 }
 
-fn Audit.add(edit self, source: Table, batch: Groups, edit sorter: Sorter) {
+fn Audit.check(edit self, source: Table, batch: Groups, witness: [Code]?, edit sorter: Sorter) {
   @repeats += batch.repeats()
   for index in 0..batch.count() {
     rows = batch.get(index)
+    if witness is some(codes) and agree(rows, codes) { continue }
     var has_ruled_out = false
     for edit suspect in @suspects {
       codes = source.columns[suspect.column].codes

@@ -22,6 +22,19 @@ pub fn Groups.of(source: Table, key: [Size]) -> Groups {
   groups
 }
 
+// Returns a code for each row, which only rows that are spelled alike throughout have in common.
+pub fn whole_row_codes(source: Table) -> List<Code> {
+  var duplicates = Groups.of(source, []), sorter = Sorter(source)
+  for column in source.columns { duplicates = sorter.refine(duplicates, column.codes) }
+  var codes = List.filled_by(source.row_count(), row => Code(row))
+  for index in 0..duplicates.count() {
+    rows = duplicates.get(index)
+    for row in rows { codes[row] = rows[0] }
+  }
+
+  codes
+}
+
 pub fn Groups.count(self) -> Size { @ends.size }
 
 pub fn Groups.get(self, index: Int) -> [Row] {
