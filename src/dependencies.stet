@@ -1,7 +1,7 @@
 // Finds which columns, alone or in pairs, fix the values of others.
 import parallel
 import ./groups { Groups, Key, Sorter, agree }
-import ./spoilers
+import ./spoilers { Tally }
 import ./tables { Code, Table }
 
 pub data Search { tries_pairs: Bool = true, max_exceptions: Size? = none }
@@ -120,7 +120,7 @@ fn Inquiry.best_witness(self, findings: Findings, suspects: [Suspect]) -> [Code]
 }
 
 // A column that the key may yet turn out to determine, with at most `limit` exceptions.
-type Suspect { column: Size, limit: Size, exceptions: Size = 0 }
+type Suspect { column: Size, limit: Size, tally: Tally = Tally {} }
 
 // The check of one key, as far as it has got.
 type Audit { key: Key, repeats: Size = 0, suspects: List<Suspect> }
@@ -154,12 +154,14 @@ fn Audit.check(edit self, source: Table, batch: Groups, witness: [Code]?, edit s
     for edit suspect in @suspects {
       codes = source.columns[suspect.column].codes
       if agree(rows, codes) { continue }
-      suspect.exceptions += sorter.count_exceptions(rows, codes, suspect.limit - suspect.exceptions)
-      if suspect.exceptions > suspect.limit { has_ruled_out = true }
+      edit tally = suspect.tally
+      tally.exceptions += sorter.count_exceptions(rows, codes, suspect.limit - tally.exceptions)
+      tally.contested += rows.size
+      if tally.exceptions > suspect.limit { has_ruled_out = true }
     }
 
     if has_ruled_out {
-      @suspects.retain(suspect => suspect.exceptions <= suspect.limit)
+      @suspects.retain(suspect => suspect.tally.exceptions <= suspect.limit)
     }
   }
 }
@@ -167,9 +169,9 @@ fn Audit.check(edit self, source: Table, batch: Groups, witness: [Code]?, edit s
 fn Audit.finish(take self, source: Table) -> Finding {
   var finding = Finding { key: take @key, repeats: @repeats, fixed: [], spoiled: [] }
   for suspect in @suspects {
-    if suspect.exceptions == 0 {
+    if suspect.tally.exceptions == 0 {
       finding.fixed.push(suspect.column)
-    } else if spoilers.is_convincing(suspect.exceptions, @repeats, source.row_count()) {
+    } else if suspect.tally.is_convincing(finding.key.size, @repeats, source.row_count()) {
       finding.spoiled.push(suspect.column)
     }
   }

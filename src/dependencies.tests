@@ -57,7 +57,12 @@ test "finds exactly what comparing every two rows does" (sample: Sample) {
 fn model_is_spoiled(rows: [List<Cell>], key: [Size], column: Size, max_exceptions: Size) -> Bool {
   exceptions = samples.fewest_exceptions(rows, key, column)
   agreeing = rows.size - samples.distinct_rows(rows, key).size - exceptions
+  contested = rows.count(a => {
+    rows.any(b => samples.have_same_key(a, b, key) and a[column] != b[column])
+  })
+
   not key.has(column)
+    and (key.size < 2 or exceptions == 1 or contested - exceptions >= 2 * exceptions)
     and 1 <= exceptions <= min(max_exceptions, agreeing)
     and (not key.is_empty() or exceptions <= max(1, rows.size / 100))
     and agreeing * 10 >= rows.size

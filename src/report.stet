@@ -1,4 +1,5 @@
 // What the search found and what the split made, in words.
+import parallel
 import printf
 import unicode
 import ./dependencies { Finding, Findings }
@@ -45,7 +46,7 @@ pub fn describe(document: Document, findings: Findings, plan: Plan) -> Text {
   add_section(
     edit out,
     "Dependencies that a few rows spoil, and that no split uses",
-    spoiled.flat_map(finding => spoiler_lines(document, labels, finding)),
+    parallel.map(spoiled, finding => spoiler_lines(document, labels, finding)).join([]),
   )
 
   out

@@ -14,11 +14,18 @@ pub fn exception_limit(wanted: Size?, row_count: Size, key_size: Size) -> Size {
   if key_size == 0 { min(limit, one_percent(row_count)) } else { limit }
 }
 
+// How a dependency fared. `contested` counts the rows that share a key with an exception, and the
+// exceptions themselves.
+pub data Tally { exceptions: Size = 0, contested: Size = 0 }
+
 // Whether enough rows bear a dependency out. Without this, a key that hardly ever repeats would
 // almost determine every column.
-pub fn is_convincing(exceptions: Size, repeats: Size, row_count: Size) -> Bool {
-  agreeing = repeats - exceptions
-  agreeing >= exceptions and agreeing * 10 >= row_count
+pub fn Tally.is_convincing(self, key_size: Size, repeats: Size, row_count: Size) -> Bool {
+  // A wide file has thousands of pairs that tell all of its customers apart but two. Those two
+  // have about as many rows as each other, whereas a slip is outvoted.
+  if key_size == 2 and @exceptions > 1 and @contested < 3 * @exceptions { return false }
+  agreeing = repeats - @exceptions
+  agreeing >= @exceptions and agreeing * 10 >= row_count
 }
 
 // `usual_row` is the first row that has the same key and the commonest spelling, and `usual_count`

@@ -18,8 +18,16 @@ test "the limit is 1% of the rows, from 1 to 100, unless the user chooses" {
 }
 
 test "a tenth of the rows have to bear a dependency out, and no fewer than spoil it" {
-  expect is_convincing(1, 11, 100) and not is_convincing(1, 10, 100)
-  expect is_convincing(20, 40, 100) and not is_convincing(21, 41, 100)
+  expect Tally { exceptions: 1, contested: 2 }.is_convincing(1, 11, 100)
+  expect not Tally { exceptions: 1, contested: 2 }.is_convincing(1, 10, 100)
+  expect Tally { exceptions: 20, contested: 41 }.is_convincing(1, 40, 100)
+  expect not Tally { exceptions: 21, contested: 42 }.is_convincing(1, 41, 100)
+}
+
+test "several rows that spoil a pair have to be outvoted two to one" {
+  expect Tally { exceptions: 1, contested: 2 }.is_convincing(2, 50, 100)
+  expect Tally { exceptions: 2, contested: 6 }.is_convincing(2, 50, 100)
+  expect not Tally { exceptions: 2, contested: 5 }.is_convincing(2, 50, 100)
 }
 
 test "the listed rows are the fewest that leave a perfect dependency" (sample: Sample) {
