@@ -67,7 +67,7 @@ pub fn Groups.clear(edit self) {
 // Whether these rows all have the same code. Every exact dependency rests on this test.
 pub fn agree(rows: [Row], codes: [Code]) -> Bool {
   claim result == every a in rows {
-    every b in rows { codes[a] == codes[b] }
+    every b in rows { codes.get(a) == codes.get(b) }
   }
 
   first = codes[rows.first() else return true]

@@ -129,10 +129,19 @@ fn match_keys(wanted: [KeyCode], offered: [KeyCode]) -> List<Row> {
 
   var row_of = Map<KeyCode, Row>()
   for row, key in offered {
+    invariant every earlier in 0..row { row_of.get(offered[earlier]) == earlier }
+    invariant every known, at in row_of { at < row and offered[at] == known }
+
     if row_of.put(key, Row(row)) is not none { fail Mismatch.repeated(row) }
   }
 
   var rows = List<Row>()
-  for row, key in wanted { rows.push(row_of.get(key) else fail Mismatch.absent(row)) }
+  for row, key in wanted {
+    invariant rows.size == row
+    invariant every earlier in 0..row { offered.get(rows[earlier]) == wanted[earlier] }
+
+    rows.push(row_of.get(key) else fail Mismatch.absent(row))
+  }
+
   rows
 }

@@ -97,6 +97,11 @@ fn analyze(file: Path, options: Options) {
 }
 
 fn split_file(file: Path, folder: Path, options: Options) {
+  // Only pieces that have been joined again and compared with the input are saved.
+  claim before save_folder(_, saved, _) {
+    any split.make_pieces(_, _, _) returned made { identical(made.files, saved) }
+  }
+
   // The save would refuse too, but only after a search that may be long.
   if io.exists(folder) { fail io.error(folder, :exists) }
   input = io.read(file)
@@ -132,6 +137,16 @@ fn join_folder(path: Path, out: Path?) {
 }
 
 fn run(command: Command) {
+  // Files are only read, or saved in the two ways that refuse a name that's taken.
+  claim never uses files except [
+    io.exists,
+    io.read,
+    io.Folder.open_to_read,
+    io.Folder.read,
+    io.save_new,
+    save_folder,
+  ]
+
   match command {
     :analyze(file, options) => analyze(file.path(), options)
     :split(file, folder, options) => split_file(file.path(), folder.path(), options)
