@@ -23,7 +23,7 @@ pub data Findings {
 pub fn Findings.all(self) -> List<Finding> { [@constants] + @singles + @pairs }
 
 // The findings for the keys that this one contains.
-pub fn Findings.parts_of(self, key: [Size]) -> List<read Finding> {
+fn Findings.parts_of(self, key: [Size]) -> List<read Finding> {
   var parts = List<read Finding>()
   parts.push(@constants)
   if key.size == 2 {
@@ -31,6 +31,14 @@ pub fn Findings.parts_of(self, key: [Size]) -> List<read Finding> {
   }
 
   parts
+}
+
+// All of the other columns that a key determines, including those that a part of it does.
+pub fn Findings.determined_by(self, finding: Finding) -> Set<Size> {
+  var columns = Set.of(finding.fixed)
+  for part in @parts_of(finding.key) { columns.extend(part.fixed) }
+  columns.retain(column => not finding.key.has(column))
+  columns
 }
 
 pub fn discover(source: Table, search: Search) -> Findings {

@@ -211,3 +211,12 @@ test "whatever fails, the rebuilt file is whole or absent" with scenarios {
     check_all_or_nothing("join out -o again.csv")
   })
 }
+
+test "a key that only duplicate rows share doesn't list a long row's columns" with scenarios {
+  with_tool(() => {
+    write_file("in", "k,a,b,c,d,e,f\n1,0,0,0,0,0,0\n2,1,1,1,1,1,1\n3,1,1,1,1,1,1\n1,0,0,0,0,0,0\n")
+    report = run_command("analyze in").stdout
+    expect report.contains("  k -> every other column  [3 keys]\n")
+    expect report.contains("  a -> b, c, d, e, f  [2 keys]\n")
+  })
+}

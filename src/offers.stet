@@ -27,16 +27,13 @@ pub fn collect(source: Table, findings: Findings) -> List<Offer> {
 }
 
 fn price(source: Table, findings: Findings, totals: [Int], finding: Finding) -> Offer {
-  var movable = Set.of(finding.fixed)
-  for part in findings.parts_of(finding.key) { movable.extend(part.fixed) }
-  movable.retain(column => not finding.key.has(column))
   rows = Groups.of(source, finding.key).first_rows(source.row_count())
   cost = finding.key.sum(position => {
     column = source.columns[position]
     stored_size(column, rows) + if source.dialect.has_header { column.heading.size + 1 } else { 0 }
   })
 
-  moves = movable.map(column => {
+  moves = findings.determined_by(finding).map(column => {
     Move { column, gain: totals[column] - stored_size(source.columns[column], rows) }
   })
 

@@ -11,6 +11,7 @@ import ./spoilers { Spoiler }
 import ./tables { Column, Document, Row }
 
 pub const file_name = "report.txt"
+const max_listed_columns = 5
 
 pub fn describe(document: Document, findings: Findings, plan: Plan) -> Text {
   source = document.contents
@@ -37,7 +38,7 @@ pub fn describe(document: Document, findings: Findings, plan: Plan) -> Text {
   repeating = found.filter(finding => finding.repeats > 0).sorted_by(finding => -finding.repeats)
   add_section(edit out, "Dependencies", repeating.map(finding => {
     keys = counted(source.row_count() - finding.repeats, "key")
-    "{key_label(labels, finding.key)} -> {list_labels(labels, finding.fixed)}  [{keys}]"
+    "{key_label(labels, finding.key)} -> {fixed_label(labels, findings, finding)}  [{keys}]"
   }))
 
   spoiled = findings.all()
@@ -151,6 +152,13 @@ fn counted(count: Int, noun: Str) -> Text {
 
 fn list_labels(labels: [Text], columns: [Size]) -> Text {
   columns.map(column => labels[column]).join(", ")
+}
+
+// In a wide file with duplicate rows, most pairs may determine the whole row.
+fn fixed_label(labels: [Text], findings: Findings, finding: Finding) -> Text {
+  is_whole_row = finding.key.size + findings.determined_by(finding).size == labels.size
+  if is_whole_row and finding.fixed.size > max_listed_columns { return "every other column" }
+  list_labels(labels, finding.fixed)
 }
 
 fn key_label(labels: [Text], key: [Size]) -> Text {
