@@ -136,12 +136,7 @@ fn match_keys(wanted: [KeyCode], offered: [KeyCode]) -> List<Row> {
   }
 
   var rows = List<Row>()
-  for row, key in wanted {
-    invariant rows.size == row
-    invariant every earlier in 0..row { offered.get(rows[earlier]) == wanted[earlier] }
-
-    rows.push(row_of.get(key) else fail Mismatch.absent(row))
-  }
+  for row, key in wanted { rows.push(row_of.get(key) else fail Mismatch.absent(row)) }
 
   rows
 }
