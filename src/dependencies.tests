@@ -82,3 +82,8 @@ test "lists the spoiled dependencies that the model does" (sample: Sample, limit
     }
   }
 }
+
+test "a column that a pair determines doesn't vouch for one that's unrelated to it" {
+  text = "a,b,id,other\n1,1,p,x\n1,1,p,y\n1,2,q,x\n2,1,r,x\n2,2,s,x\n"
+  expect discover_in(text).fixed_by([0, 1]) == [2]
+}

@@ -17,3 +17,9 @@ test "a split that would only break even isn't offered" {
   expect offers_for("a,b\n1,x\n1,x\n1,x\n").is_empty()
   expect offers_for("a,b\n1,x\n1,x\n1,x\n1,x\n").size == 2
 }
+
+test "a pair's table may also take what one of its columns determines" {
+  rows = "1,a,5,M\n1,b,6,M\n2,a,6,N\n2,b,6,N\n3,a,6,N\n".repeat(9)
+  offer = try offers_for("shop,item,price,town\n" + rows).first_where(found => found.key == [0, 1])
+  expect offer.moves == [Move { column: 2, gain: 80 }, Move { column: 3, gain: 80 }]
+}

@@ -64,6 +64,7 @@ test "rows with one value share a code, however they quote it" {
   column = read_table("a\nx\n\"x\"\n\n\"\"\nx\n", Dialect {}).columns[0]
   expect column.codes == [0, 1, 2, 3, 0]
   expect column.value_codes() == [0, 0, 1, 2, 0]
+  expect column.select([1, 3, 0]).value_codes() == [0, 2, 0]
 }
 
 test "a file of several batches is read whole" {
