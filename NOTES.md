@@ -20,3 +20,30 @@
 5. No other choice of splits saves more space, unless I'm told that the search was cut short.
 6. I never get a wrong file from pieces that were damaged or changed.
 7. Nothing of mine is overwritten, and a run that fails leaves no half-written result.
+
+## Other rules
+- Space means the bytes of the tables, with their headers. schema.json and report.txt don't count.
+- Any true dependency may be used, even one that holds by chance. So a constant column goes to
+  whichever table it costs least in, or gets one under a column with few values.
+- The two columns of a key may be referenced from different files.
+- The search for the best splits has a fixed number of steps, so its result is the same everywhere.
+- A pair is only listed with the columns that neither of its own determines, and a constant column
+  isn't listed under any key. A file of fewer than two rows has nothing listed.
+- Among the rows with one key, the commonest spelling counts as right, and the earliest wins a tie.
+- A spoiled dependency is listed only if the rows that repeat a key and agree, duplicates included,
+  are at least a tenth of the file and no fewer than the exceptions. If several rows spoil a pair,
+  the other rows with their keys also have to outnumber them two to one.
+- A column isn't listed as spoiled under a key if it already is under a part of that key, or as
+  almost constant. Almost constant allows 1% of the rows, or one row, however high the option is.
+- Lines may end in LF, CR LF or CR, in any mix. The pieces use LF, and schema.json keeps the rest.
+- A blank line isn't a row, except in a file of one column, where it's a missing value. Blank lines
+  at the start of a file never are.
+- Any encoding that extends ASCII is kept as it is. Names and reports read what isn't UTF-8 as
+  Latin-1. UTF-16 with a byte-order mark, an empty file, and more than 2^32 - 1 rows are refused.
+- A quote inside an unquoted cell is an ordinary character. Text after a closing quote is refused.
+- Only an empty cell is missing. `NULL`, `NA` and `\N` are ordinary values, and spaces count.
+- In reports and schema.json, a column with no heading is `column_N`, and a repeated name gets `_2`,
+  `_3` and so on. The pieces keep their headings, or have none if the original had none.
+- The pieces end in .tsv if the delimiter is a tab, and otherwise in .csv.
+- `split` refuses a folder that exists, even an empty one.
+- `join` refuses pieces that were edited, unless they still give the original.
