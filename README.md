@@ -37,10 +37,10 @@ in. A missing value is written as nothing and an empty one as `""`, as in Postgr
 
 The exit code is 1 if a file is damaged or can't be read or written, and 2 for a wrong command line.
 
-The file is held in memory, and a split needs three to six times its size. On four cores, a million
-rows take about 5 seconds with 21 columns (190 MB), and 35 seconds with 100 columns (360 MB). Where
-there are too many ways to split a file to rule them all out, the best that was found is used, and
-the output says so.
+The file is held in memory. On four cores, splitting a million rows of 21 columns (190 MB) took
+5 seconds and 650 MB, and a million of 100 columns (360 MB) took 35 seconds and 2 GB. Where there
+are too many ways to split a file to rule them all out, the best that was found is used, and the
+output says so.
 
 ## How sure is it?
 
