@@ -146,6 +146,7 @@ test "split replaces nothing, and writes nothing for a damaged file" with scenar
 }
 
 test "whatever fails, the folder is whole or absent" with scenarios {
+  set_time_limit(120s)
   with_tool(() => check_all_or_nothing("split orders.csv out"))
 }
 

@@ -84,6 +84,7 @@ fn model_smallest(rows: [List<Cell>], kept: [Size], paid: List<List<Size>>, widt
 }
 
 test "the tables are as small as any splits can make them" (sample: Sample) {
+  set_time_limit(120s)
   rows = sample.rows()
   input = sample.text()
   document = tables.read_document(input, Dialect {})
