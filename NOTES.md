@@ -36,6 +36,7 @@
 - A column isn't listed as spoiled under a key if it already is under a part of that key, or as
   almost constant. Almost constant allows 1% of the rows, or one row, however high the option is.
 - Lines may end in LF, CR LF or CR, in any mix. The pieces use LF, and schema.json keeps the rest.
+  Each of the three counts in a line number, even inside quotes.
 - A blank line isn't a row, except in a file of one column, where it's a missing value. Blank lines
   at the start of a file never are.
 - Any encoding that extends ASCII is kept as it is. Names and reports read what isn't UTF-8 as

@@ -89,7 +89,7 @@ fn read_from(input: [u8], start: Size, dialect: Dialect) -> Document {
   if start == input.size { fail ReadError { line: 1, problem: :empty } }
   var layout = Layout { preamble: input[..start].utf8_lossy(), endings: [] }
   var builders = List<ColumnBuilder>(), record = List<[u8]>(), pending = List<[u8]>()
-  var lines = List<Size>(), at = start, line = 1 + layout.preamble.count("\n")
+  var lines = List<Size>(), at = start, line = 1 + count_line_ends(input[..start])
   while at < input.size {
     record_size = read_record(input[at..], dialect, edit record) catch problem {
       fail ReadError { line, problem: :bad_quotes(problem) }
@@ -112,9 +112,8 @@ fn read_from(input: [u8], start: Size, dialect: Dialect) -> Document {
 
     ending = line_ending(input[at + record_size..], record.size)
     layout.add_ending(ending)
-    next = at + record_size + ending.size
-    line += max(1, input[at..next].count(byte => byte == '\n'))
-    at = next
+    line += count_line_ends(input[at..at + record_size]) + count_line_ends(ending)
+    at += record_size + ending.size
     if pending.size >= batch_cells or at == input.size {
       builders.parallel_each((position, edit builder) => {
         for i in position..pending.size by record.size { builder.add(pending[i]) }
@@ -148,6 +147,17 @@ fn read_record(input: [u8], dialect: Dialect, edit record: List<[u8]>) -> Size {
 fn line_ending(rest: [u8], width: Size) -> [u8] {
   if width > 1 { return rest[..rest.skip(0, line_breaks)] }
   rest.first_items(if rest.starts_with("\r\n") { 2 } else { 1 })
+}
+
+// CR LF ends one line, and so does a CR or an LF by itself.
+fn count_line_ends(bytes: [u8]) -> Size {
+  var count = bytes.count(is_line_break)
+  if count < 2 { return count }
+  for at in 1..bytes.size {
+    if bytes[at - 1] == '\r' and bytes[at] == '\n' { count -= 1 }
+  }
+
+  count
 }
 
 fn Layout.add_ending(edit self, ending: [u8]) {

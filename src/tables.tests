@@ -9,6 +9,12 @@ test "cells keep their spelling, and rows know their lines" {
   expect document.lines == [3, 6]
 }
 
+test "lines are counted alike, whichever way they end" {
+  text = "\na,b\n\n1,\"x\ny\"\n2,\"\n\n\"\n3,z"
+  expect read_document(text.replace("\n", each("\n", "\r\n", "\r")), Dialect {}).lines == [4, 6, 9]
+  expect read_document("a,b\r\r\n1,\"x\ny\"\r2,z\n\r3,z", Dialect {}).lines == [3, 5, 7]
+}
+
 test "in a table of one column, a blank line is a missing value" {
   expect read_table("a\n\nx\n\n", Dialect {}).cell_texts() == [[""], ["x"], [""]]
   expect read_table("\n\n", Dialect { has_header: false }).cell_texts() == [[""], [""]]
