@@ -1,5 +1,7 @@
 import ./cells { Dialect }
+import ./model
 import ./samples { Cell, Sample }
+import ./wide
 
 fn discover_in(text: Str, search: Search = Search {}) -> Findings {
   discover(tables.read_table(text, Dialect {}), search)
@@ -86,4 +88,37 @@ test "lists the spoiled dependencies that the model does" (sample: Sample, limit
 test "a column that a pair determines doesn't vouch for one that's unrelated to it" {
   text = "a,b,id,other\n1,1,p,x\n1,1,p,y\n1,2,q,x\n2,1,r,x\n2,2,s,x\n"
   expect discover_in(text).fixed_by([0, 1]) == [2]
+}
+
+test "in a wide file, the shortcuts change nothing" (seed: u64, limit: FewExceptions?) {
+  set_time_limit(120s)
+  export = wide.generate(seed, 16)
+  max_exceptions = limit.map(few => Size(few))
+  expected = model.study(export, max_exceptions)
+    .map(facts => Finding {
+      key: facts.key,
+      repeats: export.rows.size - facts.groups.size,
+      fixed: facts.fixed,
+      spoiled: facts.spoiled,
+    })
+    .filter(finding => finding.key.size < 2 or finding.fixed.size + finding.spoiled.size > 0)
+  expect discover_in(export.text(), Search { max_exceptions }).all() == expected
+  expect discover_in(export.text(), Search { max_exceptions, tries_pairs: false }).all()
+    == expected.filter(finding => finding.key.size < 2)
+}
+
+test "the wide files have chains, duplicates, and pairs that hold or almost do" {
+  set_time_limit(120s)
+  var chains = 0, duplicates = 0, fixed_pairs = 0, spoiled_pairs = 0
+  for seed in 0..40 {
+    source = tables.read_table(wide.generate(u64(seed), 16).text(), Dialect {})
+    findings = discover(source, Search {})
+    links = findings.singles.map(single => if single.repeats > 0 { single.fixed } else { [] })
+    if links.any(next => next.any(column => not links[column].is_empty())) { chains += 1 }
+    if Set.of(groups.whole_row_codes(source)).size < source.row_count() { duplicates += 1 }
+    if findings.pairs.any(pair => pair.repeats > 0 and pair.fixed.size > 1) { fixed_pairs += 1 }
+    if findings.pairs.any(pair => not pair.spoiled.is_empty()) { spoiled_pairs += 1 }
+  }
+
+  expect [chains, duplicates, fixed_pairs, spoiled_pairs].all(files => files >= 10)
 }
