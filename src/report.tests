@@ -1,0 +1,103 @@
+import ./cells { Dialect }
+import ./dependencies { Search }
+import ./model { KeyFacts }
+import ./planner { Lookup }
+import ./tables
+import ./wide { Export }
+
+fn report_on(input: Str, plan: Plan, search: Search = Search {}) -> Text {
+  document = tables.read_document(input, Dialect {})
+  describe(document, dependencies.discover(document.contents, search), plan)
+}
+
+fn model_names(columns: [Size]) -> Text { columns.map(wide.heading).join(", ") }
+
+fn model_key(parts: [Text]) -> Text {
+  if parts.size == 2 { "({parts[0]}, {parts[1]})" } else { parts[0] }
+}
+
+fn model_rule(key: [Size], right: Str) -> Text { "{model_key(key.map(wide.heading))} -> {right}" }
+
+fn model_cell(export: Export, row: Int, column: Size) -> Text {
+  if export.rows[row][column].value == 0 { return "(missing)" }
+  export.spelling(row, column).replace("\n", "\u{fffd}")
+}
+
+// The line that each row starts on. A cell with the value 2 has a line break in it.
+fn model_lines(export: Export) -> List<Int> {
+  var lines: List<Int> = [2]
+  for row, cells in export.rows {
+    lines.push(lines[row] + 1 + cells.count(cell => cell.value == 2))
+  }
+
+  lines
+}
+
+fn model_spoilers(export: Export, facts: KeyFacts, column: Size) -> List<Text> {
+  found = facts.groups.flat_map(group => model.exceptions(export, group, column))
+  name = wide.heading(column)
+  rule = if facts.key.is_empty() { "{name} is constant" } else { model_rule(facts.key, name) }
+  lines = model_lines(export)
+  var out: List<Text> = ["{rule}, but for {found.size.with_noun("row", "rows")}"]
+  for odd in found.sorted_by(exception => exception.row) {
+    var line = "  line {lines[odd.row]}: "
+    if not facts.key.is_empty() {
+      line += "{model_key(facts.key.map(part => model_cell(export, odd.row, part)))} -> "
+    }
+
+    line += "{model_cell(export, odd.row, column)}, not {model_cell(export, odd.usual_row, column)}"
+    line += " as on line {lines[odd.usual_row]}"
+    if odd.usual_count > 1 { line += " and {odd.usual_count - 1} more" }
+    out.push(line)
+  }
+
+  out
+}
+
+fn model_section(title: Str, lines: [Text]) -> Text {
+  if lines.is_empty() { "" } else { "\n{title}\n" + lines.map(line => "  {line}\n").join("") }
+}
+
+// All of the report that comes after the splits.
+fn model_findings(export: Export, max_exceptions: Size?) -> Text {
+  known = model.study(export, max_exceptions)
+  var unique_keys = List<Text>(), rules = List<Text>(), spoiled = List<Text>()
+  for facts in known.sorted_by(each_key => each_key.groups.size) {
+    for column in facts.spoiled { spoiled.append(model_spoilers(export, facts, column)) }
+    if facts.key.is_empty() or facts.fixed.is_empty() { continue }
+    if facts.groups.size == export.rows.size {
+      unique_keys.push(model_key(facts.key.map(wide.heading)))
+    } else {
+      is_all = facts.fixed.size > 5 and facts.determined.size == export.width() - facts.key.size
+      right = if is_all { "every other column" } else { model_names(facts.fixed) }
+      rules.push("{model_rule(facts.key, right)}  [{facts.groups.size.with_noun("key", "keys")}]")
+    }
+  }
+
+  model_section("Constant columns", known[0].fixed.map(wide.heading))
+    + model_section("Unique keys, which determine every other column", unique_keys)
+    + model_section("Dependencies", rules)
+    + model_section("Dependencies that a few rows spoil, and that no split uses", spoiled)
+}
+
+test "the report says just what the model finds" (seed: u64, max_exceptions: u8?) {
+  set_time_limit(120s)
+  export = wide.generate(seed, 12)
+  limit = max_exceptions.map(count => Size(count))
+  lookups = [Lookup { key: [1, 4], moved: [0, 5] }, Lookup { key: [5], moved: [2] }]
+  plan = Plan { lookups, saving: 1234, is_best: true }
+  expect report_on(export.text(), plan, Search { max_exceptions: limit })
+    == "{export.rows.size} rows of {export.width()} columns, separated by ','\n"
+      + "\nThe best splits save 1,234 bytes\n  (c1, c4) -> c0, c5\n  c5 -> c2\n"
+      + model_findings(export, limit)
+}
+
+test "a heading or a cell can't put an escape sequence or a line of its own in the report" {
+  input = "\"k\u{1b}[2J\",\"v\nw\"\n1,x\n1,x\n2,z\n2,z\n1,\"\u{1b}[2J\n\"\n"
+  expect report_on(input, Plan { lookups: [], saving: 0, is_best: true }).contains(
+    "\n  k?[2J -> v?w, but for 1 row\n    line 7: 1 -> \"?[2J?\", not x as on line 3 and 1 more\n".replace(
+      "?",
+      "\u{fffd}",
+    )
+  )
+}
