@@ -2,6 +2,9 @@
 import server/scenarios {
   CommandResult, check_all_or_nothing, check_concurrent, read_file, run_command, write_file,
 }
+import ./model
+import ./schema { KeyColumn, Schema }
+import ./wide { Export }
 
 const orders = """
   order,customer,zip,city,item,currency
@@ -219,5 +222,91 @@ test "a key that only duplicate rows share doesn't list a long row's columns" wi
     report = run_command("analyze in").stdout
     expect report.contains("  k -> every other column  [3 keys]\n")
     expect report.contains("  a -> b, c, d, e, f  [2 keys]\n")
+  })
+}
+
+fn saved(file: Str) -> Text {
+  read_file("out/{file}") else panic("the split didn't save {file}")
+}
+
+fn position_of(export: Export, name: Str) -> Size {
+  export.columns().first_where(column => wide.heading(column) == name) else panic("no {name}")
+}
+
+// Checks the saved tables, and all that `described` says of them, against the file's own cells.
+fn check_tables(export: Export, described: Schema) {
+  kept = described.main.columns.map(name => position_of(export, name))
+  expect saved(described.main.file) == export.part(kept, List.filled_by(export.rows.size, i => i))
+  expect described.main.rows == export.rows.size
+  var homes = Map.of(kept, column => (column, described.main.file))
+  for lookup in described.lookups {
+    key = lookup.key.map(part => position_of(export, part.column))
+    moved = lookup.columns.map(name => position_of(export, name))
+    groups = model.groups(export, key)
+    expect saved(lookup.file) == export.part(key + moved, groups.map(group => group[0]))
+    expect lookup.rows == groups.size
+    expect lookup.key == key.map(column => KeyColumn {
+      column: wide.heading(column),
+      referenced_by: homes.get(column) else "no earlier table",
+      has_missing: export.rows.any(cells => cells[column].value == 0),
+    })
+
+    for column in moved {
+      expect groups.all(group => model.exceptions(export, group, column).is_empty())
+      expect homes.put(column, lookup.file) is none
+    }
+  }
+
+  expect homes.keys().sorted() == export.columns()
+  expect described.original.columns == export.columns().map(wide.heading)
+}
+
+// Checks what the split printed against the files that it saved.
+fn check_summary(export: Export, input: Str, described: Schema, summary: Str) {
+  size = described.table_files().sum(file => saved(file).size)
+  saving = export.text().size - size
+  verdict = if saving == 0 {
+    "No split saves any space"
+  } else {
+    "The best splits save {saving.with_noun("byte", "bytes")}"
+  }
+
+  var listed: List<(Text, Size, List<Text>, List<Text>)> = [
+    (described.main.file, described.main.rows, [], described.main.columns),
+  ]
+  for lookup in described.lookups {
+    listed.push((lookup.file, lookup.rows, lookup.key.map(part => part.column), lookup.columns))
+  }
+
+  var expected = "{verdict} file rows bytes key columns "
+  for (file, rows, key, columns) in listed {
+    bytes = saved(file).size.with_commas()
+    expected += "{file} {rows} {bytes} {key.join(", ")} {columns.join(", ")} "
+  }
+
+  expected += "The tables take {size.with_commas()} bytes, "
+  expected += "and the original {input.size.with_commas()}. "
+  spoiled = model.study(export).sum(facts => facts.spoiled.size)
+  if spoiled > 0 {
+    expected += "A few rows spoil {spoiled.with_noun("dependency", "dependencies")}. See report.txt."
+  }
+
+  expect summary.words().list() == expected.words().list()
+  expect saved("report.txt").lines()[2] == verdict
+}
+
+test "the description and the summary are true of the tables" (seed: u64) with scenarios {
+  set_time_limit(120s)
+  export = wide.generate(seed, 10)
+  input = "\u{feff}\r\n" + export.text() + "\r\n"
+  with_tool(() => {
+    write_file("in", input)
+    result = run_command("split in out")
+    expect result.exit_code == 0 and result.stderr == ""
+    described = join.read_schema(saved("schema.json"))
+    check_tables(export, described)
+    check_summary(export, input, described, result.stdout)
+    expect described.original.bytes == input.size
+    expect run_command("join out") == CommandResult { stdout: input }
   })
 }
