@@ -1,8 +1,10 @@
 import ./cells { Dialect }
 import ./dependencies { Search }
+import ./model
 import ./offers
 import ./planner { Lookup }
 import ./samples { Cell, Sample }
+import ./wide { Export }
 
 fn plan_for(document: Document) -> Plan {
   source = document.contents
@@ -96,4 +98,51 @@ test "the tables are as small as any splits can make them" (sample: Sample) {
   for lookup in plan.lookups {
     expect lookup.moved.all(column => samples.determines(rows, lookup.key, column))
   }
+}
+
+fn as_bits(columns: [Size]) -> Int { columns.sum(column => 1 << column) }
+
+// The most that splits can save in a wide file. It works that out for every set of columns, smaller
+// sets first, by trying every table that could be the last to be joined.
+fn model_best_saving(export: Export) -> Int {
+  all_rows = List.filled_by(export.rows.size, row => row)
+  whole = export.columns().map(column => export.part([column], all_rows).size)
+  candidates = model.study(export).filter(facts => not facts.key.is_empty()).map(facts => {
+    first_rows = facts.groups.map(group => group[0])
+    stored = export.columns().map(column => export.part([column], first_rows).size)
+    cost = facts.key.sum(column => stored[column])
+    (as_bits(facts.key), as_bits(facts.determined), cost, stored)
+  })
+
+  var best = List.filled(1 << export.width(), 0)
+  for present in 0..best.size {
+    for (key, determined, cost, stored) in candidates {
+      if present & key != key { continue }
+      movable = present & determined
+      var moved = movable
+      while moved > 0 {
+        var saving = best[present - moved] - cost
+        for column in 0..export.width() {
+          if (moved >> column) & 1 == 1 { saving += whole[column] - stored[column] }
+        }
+
+        best[present] = max(best[present], saving)
+        moved = (moved - 1) & movable
+      }
+    }
+  }
+
+  best[best.size - 1]
+}
+
+test "no splits save more in a wide file either" (seed: u64) {
+  set_time_limit(120s)
+  export = wide.generate(seed, 9)
+  input = export.text()
+  document = tables.read_document(input, Dialect {})
+  plan = plan_for(document)
+  pieces = make_pieces(input, document, plan)
+  expect plan.is_best and plan.saving == model_best_saving(export)
+  expect pieces.described.table_files().sum(file => pieces.files[file].size)
+    == input.size - plan.saving
 }
