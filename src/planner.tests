@@ -71,6 +71,55 @@ test "no plan saves more than one that's said to be the best" {
   expect improved >= 3
 }
 
+// What these lookups save, or none if one isn't on offer or can't be joined in its turn.
+fn saving_of(offers: [Offer], lookups: [Lookup]) -> Int? {
+  var away = lookups.flat_map(lookup => lookup.moved), saving = 0
+  if Set.of(away).size < away.size { return none }
+  for lookup in lookups {
+    if lookup.key.any(column => away.has(column)) { return none }
+    away.retain(column => not lookup.moved.has(column))
+    taken = try offers.first_where(offered => offered.key == lookup.key)
+    for column in lookup.moved {
+      saving += (try taken.moves.first_where(move => move.column == column)).gain
+    }
+
+    saving -= taken.cost
+  }
+
+  saving
+}
+
+test "wherever the steps run out, the plan can be joined, and only the best is called the best" {
+  set_time_limit(120s)
+  var rng = random.new(2), stopped_after_a_gain = 0, stopped_short_of_the_best = 0
+  for _ in 0..600 {
+    var offers = List.filled_by(4 + rng.below(8), _ => random_offer(edit rng))
+    offers.sort_by(offered => offered.key)
+    offers.dedup_by(offered => offered.key)
+    best = model_best(offers, [])
+    first_saving = plan(5, offers, max_steps: 0).saving
+    var max_steps = 0, previous = first_saving
+    loop {
+      found = plan(5, offers, max_steps)
+      expect saving_of(offers, found.lookups) == found.saving
+      expect previous <= found.saving <= best
+      if found.is_best {
+        expect found.saving == best
+        break
+      }
+
+      if found.saving > first_saving { stopped_after_a_gain += 1 }
+      if max_steps > 0 and found.saving < best { stopped_short_of_the_best += 1 }
+
+      // Every choice takes at least this many steps, so the search is stopped at each in turn.
+      max_steps += offers.size * steps_per_offer
+      previous = found.saving
+    }
+  }
+
+  expect stopped_after_a_gain >= 100 and stopped_short_of_the_best >= 100
+}
+
 fn random_offer(edit rng: random.Rng) -> Offer {
   var key: Key = [rng.below(5), rng.below(5)], moves = List<Move>()
   key.sort()

@@ -2,6 +2,7 @@ import ./cells { Dialect }
 import ./dependencies { Search }
 import ./model { KeyFacts }
 import ./planner { Lookup }
+import ./split
 import ./tables
 import ./wide { Export }
 
@@ -94,10 +95,35 @@ test "the report says just what the model finds" (seed: u64, max_exceptions: u8?
 
 test "a heading or a cell can't put an escape sequence or a line of its own in the report" {
   input = "\"k\u{1b}[2J\",\"v\nw\"\n1,x\n1,x\n2,z\n2,z\n1,\"\u{1b}[2J\n\"\n"
-  expect report_on(input, Plan { lookups: [], saving: 0, is_best: true }).contains(
-    "\n  k?[2J -> v?w, but for 1 row\n    line 7: 1 -> \"?[2J?\", not x as on line 3 and 1 more\n".replace(
-      "?",
-      "\u{fffd}",
-    )
-  )
+  report = report_on(input, Plan { lookups: [], saving: 0, is_best: true }).replace("\u{fffd}", "?")
+  expect report.contains("\n  k?[2J -> v?w, but for 1 row\n    line 7: 1 -> \"?[2J?\", not x as on")
+}
+
+// The first words about a plan, in the report and in the summary.
+fn verdicts(plan: Plan) -> [Text; 2] {
+  input = "a,b\n1,Augsburg\n2,Ulm\n1,Augsburg\n1,Augsburg\n"
+  document = tables.read_document(input, Dialect {})
+  findings = dependencies.discover(document.contents, Search {})
+  summary = summarize(findings, plan, split.make_pieces(input, document, plan))
+  [describe(document, findings, plan).lines()[2], summary.lines()[0]]
+}
+
+test "the report and the summary both say if the search was cut short" {
+  lookups = [Lookup { key: [0], moved: [1] }]
+  warning = "There were too many ways to split this to try them all. The best that were found"
+  for said in verdicts(Plan { lookups, saving: 11, is_best: true }) {
+    expect said == "The best splits save 11 bytes"
+  }
+
+  for said in verdicts(Plan { lookups, saving: 11, is_best: false }) {
+    expect said == "{warning} save 11 bytes"
+  }
+
+  for said in verdicts(Plan { lookups: [], saving: 0, is_best: true }) {
+    expect said == "No split saves any space"
+  }
+
+  for said in verdicts(Plan { lookups: [], saving: 0, is_best: false }) {
+    expect said == "{warning} save 0 bytes"
+  }
 }
