@@ -288,7 +288,8 @@ fn check_summary(export: Export, input: Str, described: Schema, summary: Str) {
   expected += "and the original {input.size.with_commas()}. "
   spoiled = model.study(export).sum(facts => facts.spoiled.size)
   if spoiled > 0 {
-    expected += "A few rows spoil {spoiled.with_noun("dependency", "dependencies")}. See report.txt."
+    expected += "A few rows spoil {spoiled.with_noun("dependency", "dependencies")}. "
+    expected += "See report.txt."
   }
 
   expect summary.words().list() == expected.words().list()

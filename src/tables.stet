@@ -13,7 +13,8 @@ pub data Column {
   merged_codes: List<Code>?,  // see `value_codes`; none if no value is spelled in two ways
 }
 
-pub data Table { dialect: Dialect, columns: List<Column> } where columns.size > 0
+pub data Table { dialect: Dialect, columns: List<Column> }
+  where columns.size > 0 and every column in columns { column.codes.size == columns[0].codes.size }
 
 // Records in a row that all end in `text`, which includes any blank lines after them.
 pub data EndingRun { text: Text, records: Size }
@@ -55,6 +56,31 @@ const batch_cells = 1 << 20
 
 pub fn Column.spelling(self, row: Int) -> [u8] { @spellings[@codes[row]] }
 
+// The same as `spelling`, for claims.
+pub spec fn Column.cell(self, row: Int) -> [u8] {
+  code = @codes.get(row) else return []
+  @spellings.get(code) else []
+}
+
+pub spec fn Column.value_code(self, row: Int) -> Code? {
+  if @merged_codes is some(merged) { merged.get(row) } else { @codes.get(row) }
+}
+
+// Two rows have one code just if they're spelled alike, and one value code just if they have one
+// value. So the search, which only sees codes, finds what's true of the cells.
+pub spec fn Column.is_numbered(self, dialect: Dialect) -> Bool {
+  every a in 0..@codes.size {
+    every b in 0..@codes.size {
+      (@codes[a] == @codes[b]) == (@cell(a) == @cell(b))
+        and (@value_code(a) == @value_code(b)) == dialect.same_value(@cell(a), @cell(b))
+    }
+  }
+}
+
+pub spec fn Table.is_numbered(self) -> Bool {
+  every column in @columns { column.is_numbered(@dialect) }
+}
+
 // Like `codes`, but rows with one value have one code, whether or not they quote it.
 pub fn Column.value_codes(self) -> [Code] {
   if @merged_codes is some(merged) { merged } else { @codes }
@@ -74,6 +100,8 @@ pub fn Table.row_count(self) -> Size { @columns[0].codes.size }
 
 // Reads a file from outside, which may start with a byte-order mark and blank lines.
 pub fn read_document(input: [u8], dialect: Dialect) -> Document {
+  claim if succeeds { result.contents.is_numbered() }
+
   if input.starts_with([0xff, 0xfe]) or input.starts_with([0xfe, 0xff]) {
     fail ReadError { line: 1, problem: :utf16 }
   }
@@ -86,11 +114,16 @@ pub fn read_document(input: [u8], dialect: Dialect) -> Document {
 pub fn read_table(input: [u8], dialect: Dialect) -> Table { read_from(input, 0, dialect).contents }
 
 fn read_from(input: [u8], start: Size, dialect: Dialect) -> Document {
+  claim if succeeds { result.contents.is_numbered() }
+
   if start == input.size { fail ReadError { line: 1, problem: :empty } }
   var layout = Layout { preamble: input[..start].utf8_lossy(), endings: [] }
   var builders = List<ColumnBuilder>(), record = List<[u8]>(), pending = List<[u8]>()
   var lines = List<Size>(), at = start, line = 1 + count_line_ends(input[..start])
   while at < input.size {
+    invariant every cell in pending { dialect.is_cell(cell) }
+    invariant every builder in builders { builder.has_cells(dialect) }
+
     record_size = read_record(input[at..], dialect, edit record) catch problem {
       fail ReadError { line, problem: :bad_quotes(problem) }
     }
@@ -116,7 +149,13 @@ fn read_from(input: [u8], start: Size, dialect: Dialect) -> Document {
     at += record_size + ending.size
     if pending.size >= batch_cells or at == input.size {
       builders.parallel_each((position, edit builder) => {
-        for i in position..pending.size by record.size { builder.add(pending[i]) }
+        invariant every other in builders { other.has_cells(dialect) }
+
+        for i in position..pending.size by record.size {
+          invariant builder.has_cells(dialect)
+
+          builder.add(pending[i])
+        }
       })
 
       pending.clear()
@@ -124,17 +163,27 @@ fn read_from(input: [u8], start: Size, dialect: Dialect) -> Document {
   }
 
   var columns = List<Column>()
-  for builder in take builders { columns.push(builder.finish(dialect)) }
+  for builder in take builders {
+    invariant every column in columns { column.is_numbered(dialect) }
+
+    columns.push(builder.finish(dialect))
+  }
+
   Document { contents: Table { dialect, columns }, layout, lines }
 }
 
 // Puts the first record's cells in `record`, and returns its size without its line ending.
 fn read_record(input: [u8], dialect: Dialect, edit record: List<[u8]>) -> Size {
   from input
+  claim if succeeds {
+    every cell in record { dialect.is_cell(cell) }
+  }
 
   record.clear()
   var at = 0
   loop {
+    invariant every cell in record { dialect.is_cell(cell) }
+
     end = at + dialect.cell_size(input[at..])
     record.push(input[at..end])
     if end == input.size or input[end] != dialect.delimiter { return end }
@@ -169,25 +218,65 @@ fn Layout.add_ending(edit self, ending: [u8]) {
 }
 
 type ColumnBuilder { heading: [u8], spellings: Map<[u8], ()> = Map(), codes: List<Code> = [] }
+  claim every code in @codes { code < @spellings.size }
+
+spec fn ColumnBuilder.has_cells(self, dialect: Dialect) -> Bool {
+  every spelling, _ in @spellings { dialect.is_cell(spelling) }
+}
 
 fn ColumnBuilder.add(edit self, spelling: [u8]) {
   from spelling
+  claim @codes.size == old @codes.size + 1 and (old @codes).is_prefix_of(@codes)
+  claim (old @spellings.keys()).is_prefix_of(@spellings.keys())
+  claim @spellings.keys()[@codes[@codes.size - 1]] == spelling
+  claim every known, _ in @spellings { known == spelling or (old @spellings).has(known) }
 
   @codes.push(Code(@spellings.position_or_insert(spelling, ())))
 }
 
 fn ColumnBuilder.finish(take self, dialect: Dialect) -> Column {
+  proved require @has_cells(dialect)
+  claim result.is_numbered(dialect)
+  claim result.codes == old @codes and result.spellings == old @spellings.keys()
+
   spellings = @spellings.keys()
   merged_codes = merge_spellings(spellings, @codes, dialect)
   Column { heading: @heading, spellings, codes: take @codes, merged_codes }
 }
 
 fn merge_spellings(spellings: [[u8]], codes: [Code], dialect: Dialect) -> List<Code>? {
+  proved require every spelling in spellings { dialect.is_cell(spelling) }
+  proved require every a in 0..spellings.size {
+    every b in 0..a { spellings[a] != spellings[b] }
+  }
+
+  proved require every code in codes { code < spellings.size }
+  claim if result is some(merged) { merged.size == codes.size }
+  claim every a in 0..codes.size {
+    every b in 0..codes.size {
+      dialect.same_value(spellings[codes[a]], spellings[codes[b]])
+        == if result is some(merged) { merged[a] == merged[b] } else { codes[a] == codes[b] }
+    }
+  }
+
   // Most columns quote all of their values or none, and then there's nothing to compare.
   quoted = spellings.count(spelling => dialect.is_quoted(spelling))
-  if quoted == 0 or quoted == spellings.count(spelling => spelling.size > 0) { return none }
+  if quoted == 0 or quoted == spellings.count(spelling => spelling.size > 0) {
+    prove quoted == 0
+      or every spelling in spellings { spelling.size == 0 or dialect.opens_quote(spelling) }
+    prove every spelling in spellings {
+      if dialect.opens_quote(spelling) {
+        spelling == ['"'] + cells.escaped(dialect.text_of(spelling)) + ['"']
+      }
+    } by {
+      cells.unquoting_is_reversible(dialect, spelling)
+    }
+
+    return none
+  }
+
   var values = Map<Value, ()>()
-  merged = spellings.map(spelling => Code(values.position_or_insert(dialect.value(spelling), ())))
+  merged = dialect.number_values(spellings, edit values)
   if values.size == spellings.size { none } else { codes.map(code => merged[code]) }
 }
 
