@@ -88,6 +88,9 @@ pub fn Column.value_codes(self) -> [Code] {
 
 // Returns a column with the cells of these rows, which may repeat.
 pub fn Column.select(self, rows: [Row]) -> Column {
+  claim result.codes.size == rows.size
+  claim every at, row in rows { result.cell(at) == @cell(row) }
+
   Column {
     heading: @heading,
     spellings: @spellings,
