@@ -17,6 +17,11 @@ pub fn read_schema(contents: [u8]) -> Schema {
 }
 
 pub fn rebuild(files: Files) -> List<u8> {
+  claim if succeeds {
+    files.get(schema.file_name) is some(description)
+      and schema.checksum(result) == read_schema(description).original.sha256
+  }
+
   described = read_schema(contents_of(files, schema.file_name))
   rebuilt = join_tables(files, described)
   if schema.checksum(rebuilt) != described.original.sha256 {
@@ -27,6 +32,8 @@ pub fn rebuild(files: Files) -> List<u8> {
 }
 
 pub fn rebuilds(files: Files, original: [u8]) -> Bool {
+  claim result == (rebuild(files) returns rebuilt and rebuilt == original)
+
   rebuilt = rebuild(files) catch _ { return false }
   rebuilt == original
 }

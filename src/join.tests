@@ -75,3 +75,10 @@ test "no change to one byte of the pieces gives a wrong file, or a crash" {
     }
   }
 }
+
+test "the checksum is SHA-256, of every byte" {
+  expect schema.checksum("abc")
+    == "ba7816bf8f01cfea414140de5dae2223b00361a396177a9cb410ff61f20015ad"
+  expect schema.checksum("a".repeat(1_000_000))
+    == "cdc76e5c9914fb9281a1c7e284d73e67f1809a48a497200e046d39ccc7112cd0"
+}

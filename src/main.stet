@@ -102,6 +102,11 @@ fn split_file(file: Path, folder: Path, options: Options) {
     any split.make_pieces(_, _, _) returned made { identical(made.files, saved) }
   }
 
+  // They were compared with the file that the user named.
+  claim before split.make_pieces(original, _, _) {
+    any io.read(from, _) returned contents { from == file and contents == original }
+  }
+
   // The save would refuse too, but only after a search that may be long.
   if io.exists(folder) { fail io.error(folder, :exists) }
   input = io.read(file)
@@ -114,6 +119,9 @@ fn split_file(file: Path, folder: Path, options: Options) {
 
 // The folder appears whole or not at all, and only if nothing has its name.
 fn save_folder(folder: Path, files: Files, report_text: Str) {
+  claim never uses files except [file_trees.save_tree_with, file_trees.TreeWriter.add_file]
+  claim before file_trees.save_tree_with(_, given, _) { not given.replace_target }
+
   options = system.TreeOptions { max_total_bytes: Size.largest(), mode: 0o666 }
   file_trees.save_tree_with(folder, options, (edit tree) => {
     for name, contents in files { tree.add_file(name, add => add(contents)) }
@@ -124,6 +132,16 @@ fn save_folder(folder: Path, files: Files, report_text: Str) {
 }
 
 fn join_folder(path: Path, out: Path?) {
+  // Only what has passed the join's checks is saved or printed.
+  claim before io.save_new(_, contents, _) {
+    any join.rebuild(_) returned original { contents == original }
+  }
+
+  claim before io.with_stdout(_) { join.rebuild returned _ }
+  claim if succeeds and out is none {
+    any join.rebuild(_) returned original { io.printed() == original }
+  }
+
   // A Folder doesn't follow links or leave itself, whatever names the description gives.
   folder = io.Folder.open_to_read(path)
   var files = Files()

@@ -2,6 +2,7 @@
 import server/scenarios {
   CommandResult, check_all_or_nothing, check_concurrent, read_file, run_command, write_file,
 }
+import unix
 import ./model
 import ./schema { KeyColumn, Schema }
 import ./wide { Export }
@@ -310,4 +311,21 @@ test "the description and the summary are true of the tables" (seed: u64) with s
     expect described.original.bytes == input.size
     expect run_command("join out") == CommandResult { stdout: input }
   })
+}
+
+// The name may be taken during the search, after `split` has seen that it's free.
+test "the save itself refuses a name that's taken, even by an empty folder"
+    with Fs, Disk, FileInfo, FileControl = system.FakeDisk.new(), Process = unix.FakeProcess.new() {
+  io.make_folders("empty")
+  io.make_folders("full")
+  io.save("full/main.csv", "mine")
+  io.save("file", "mine")
+  var files = Files()
+  files["main.csv"] = copy "theirs".bytes
+  save_folder("free", files, "report")
+  expect io.read_text("free/main.csv") == "theirs"
+  expect save_folder("./{each("empty", "full", "file")}", files, "report") fails Failure { .. }
+  expect io.list_names(".") == ["empty", "file", "free", "full"]
+  expect io.list_names("empty").is_empty() and io.list_names("full") == ["main.csv"]
+  expect io.read_text("full/main.csv") == "mine" and io.read_text("file") == "mine"
 }
