@@ -1,5 +1,7 @@
 // The rows that share a key, group by group. A row that has its key to itself can't break a
 // dependency or save any space, so it's in no group.
+part sorter, proofs/sorter
+
 import ./tables { Code, Row, Table }
 
 // One or two columns, by position and in order. The search also starts from the key with none.
@@ -7,15 +9,63 @@ pub type Key = List<Size>
 
 // Each group has two rows or more, in the file's order.
 pub type Groups { rows: List<Row> = [], ends: List<Size> = [] }
+  claim @rows.size == start_of(@ends, @ends.size) and is_rising(@ends)
+
+spec fn start_of(ends: [Size], index: Int) -> Int { ends.get(index - 1) else 0 }
+
+spec fn is_rising(ends: [Size]) -> Bool {
+  every j in 0..ends.size {
+    every i in 0..j { ends[i] <= ends[j] }
+  }
+}
+
+pub spec fn Groups.size(self) -> Int { @ends.size }
+
+// The same as `get`, for claims.
+pub spec fn Groups.members(self, index: Int) -> [Row] {
+  start = start_of(@ends, index)
+  end = @ends.get(index) else return []
+  if start <= end <= @rows.size { @rows[start..end] } else { [] }
+}
+
+// Whether some group has both of these rows.
+pub spec fn Groups.joins(self, a: Row, b: Row) -> Bool {
+  any index in 0..@size() { @members(index).has(a) and @members(index).has(b) }
+}
+
+pub spec fn same_key(source: Table, key: [Size], a: Row, b: Row) -> Bool {
+  a < source.row_count() and b < source.row_count() and every position in key {
+    if source.columns.get(position) is some(column) { column.value_code(a) == column.value_code(b) }
+  }
+}
+
+// Two rows are in one group just if they have the same key.
+pub spec fn Groups.are_for(self, source: Table, key: [Size]) -> Bool {
+  every a: Row {
+    every b: Row {
+      (if @joins(a, b) { same_key(source, key, a, b) })
+        and if a != b and same_key(source, key, a, b) { @joins(a, b) }
+    }
+  }
+}
 
 pub fn Groups.empty() -> Groups { Groups {} }
 
 pub fn Groups.of(source: Table, key: [Size]) -> Groups {
+  claim result.are_for(source, key)
+
   row_count = source.row_count()
   if row_count < 2 { return Groups {} }
   var groups = Groups { rows: List.filled_by(row_count, row => Row(row)), ends: [row_count] }
   var sorter = Sorter(source)
-  for column in key {
+  prove groups.members(0) == groups.rows
+  prove every row: Row { groups.members(0).has(row) == (row < row_count) } by {
+    prove if row < row_count { groups.rows[row] == row }
+  }
+
+  for at, column in key {
+    invariant groups.are_for(source, key[..at])
+
     groups = sorter.refine(groups, source.columns[column].value_codes())
   }
 
@@ -38,6 +88,8 @@ pub fn whole_row_codes(source: Table) -> List<Code> {
 pub fn Groups.count(self) -> Size { @ends.size }
 
 pub fn Groups.get(self, index: Int) -> [Row] {
+  claim result == @members(index)
+
   @rows[if index == 0 { 0 } else { @ends[index - 1] }..@ends[index]]
 }
 
@@ -60,6 +112,8 @@ pub fn Groups.first_rows(self, row_count: Size) -> List<Row> {
 }
 
 pub fn Groups.clear(edit self) {
+  claim @size() == 0
+
   @rows.clear()
   @ends.clear()
 }
@@ -72,73 +126,4 @@ pub fn agree(rows: [Row], codes: [Code]) -> Bool {
 
   first = codes[rows.first() else return true]
   rows.all(row => codes[row] == first)
-}
-
-// Scratch space for sorting rows by their codes. `slots` has one number for each code, and they're
-// all 0 between calls, so a call takes time for its own rows and not for the whole column.
-pub type Sorter { slots: List<u32>, seen: List<Code> = [] }
-
-pub fn Sorter.new(source: Table) -> Sorter {
-  code_count = source.columns.map(column => column.spellings.size).max() else 0
-  Sorter { slots: List.filled(code_count, u32(0)) }
-}
-
-// Splits every group by another column.
-pub fn Sorter.refine(edit self, groups: Groups, codes: [Code]) -> Groups {
-  var refined = Groups {}
-  for index in 0..groups.count() { @split(groups.get(index), codes, edit refined) }
-  refined
-}
-
-// Adds a group to `into` for each code that several of these rows have.
-pub fn Sorter.split(edit self, rows: [Row], codes: [Code], edit into: Groups) {
-  for row in rows {
-    code = codes[row]
-    if @slots[code] == 0 { @seen.push(code) }
-    @slots[code] += 1
-  }
-
-  // Each count becomes the end of its group, or 0 if there's no group. Those are filled backward.
-  var end = into.rows.size
-  for code in @seen {
-    if @slots[code] == 1 {
-      @slots[code] = 0
-    } else {
-      end += @slots[code]
-      @slots[code] = u32(end)
-      into.ends.push(end)
-    }
-  }
-
-  if end > into.rows.size {
-    into.rows.grow_to(end, 0)
-    for row in reverse rows {
-      edit slot = @slots[codes[row]]
-      if slot == 0 { continue }
-      slot -= 1
-      into.rows[slot] = row
-    }
-  }
-
-  @reset()
-}
-
-// Counts the rows that don't have the commonest code. It stops once the count is over `limit`.
-pub fn Sorter.count_exceptions(edit self, rows: [Row], codes: [Code], limit: Size) -> Size {
-  var commonest: u32 = 0, exceptions = 0
-  for row in rows {
-    code = codes[row]
-    if @slots[code] == 0 { @seen.push(code) }
-    @slots[code] += 1
-    if @slots[code] > commonest { commonest += 1 } else { exceptions += 1 }
-    if exceptions > limit { break }
-  }
-
-  @reset()
-  exceptions
-}
-
-fn Sorter.reset(edit self) {
-  for code in @seen { @slots[code] = 0 }
-  @seen.clear()
 }

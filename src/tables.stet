@@ -83,6 +83,8 @@ pub spec fn Table.is_numbered(self) -> Bool {
 
 // Like `codes`, but rows with one value have one code, whether or not they quote it.
 pub fn Column.value_codes(self) -> [Code] {
+  claim every row: Int { result.get(row) == @value_code(row) }
+
   if @merged_codes is some(merged) { merged } else { @codes }
 }
 
