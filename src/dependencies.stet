@@ -1,8 +1,10 @@
 // Finds which columns, alone or in pairs, fix the values of others.
+part proofs/dependencies
+
 import parallel
-import ./groups { Groups, Key, Sorter, agree }
+import ./groups { Groups, Key, Sorter, agree, same_key, spelled_alike, vouches }
 import ./spoilers { Tally }
-import ./tables { Code, Table }
+import ./tables { Code, Row, Table }
 
 pub data Search { tries_pairs: Bool = true, max_exceptions: Size? = none }
 
@@ -20,10 +22,75 @@ pub data Findings {
   pairs: List<Finding>,    // only those that found something
 }
 
+// Any two rows that have the same values in the key are spelled alike in the column.
+pub spec fn determines(source: Table, key: [Size], column: Int) -> Bool {
+  every a: Row {
+    every b: Row {
+      if same_key(source, key, a, b) { spelled_alike(source, column, a, b) }
+    }
+  }
+}
+
+// `determines` is stated in codes. This is what it means for the cells themselves.
+pub proof fn codes_stand_for_cells(source: Table, key: [Size], column: Size) {
+  require source.is_numbered() and column < source.columns.size
+  require every part in key { part < source.columns.size }
+
+  spec columns = source.columns
+  claim determines(source, key, column) == every a: Row {
+    every b: Row {
+      if a < source.row_count() and b < source.row_count() and every part in key {
+        source.dialect.same_value(columns[part].cell(a), columns[part].cell(b))
+      } {
+        columns[column].cell(a) == columns[column].cell(b)
+      }
+    }
+  }
+}
+
+// The key determines this other column, and no part of the key does.
+pub spec fn is_minimal(source: Table, key: [Size], column: Size) -> Bool {
+  column < source.columns.size
+    and not key.has(column)
+    and determines(source, key, column)
+    and (key.size == 0 or not determines(source, [], column))
+    and (key.size != 2 or every part in key { not determines(source, [part], column) })
+}
+
+pub spec fn Finding.is_exact(self, source: Table) -> Bool {
+  every column: Size { @fixed.has(column) == is_minimal(source, @key, column) }
+}
+
+// Each finding so far is for the right key, and lists all that it should and nothing else.
+pub spec fn Findings.are_exact(self, source: Table) -> Bool {
+  @singles.size <= source.columns.size
+    and @constants.key == []
+    and @constants.is_exact(source)
+    and (every column, single in @singles { single.key == [column] and single.is_exact(source) })
+    and every pair in @pairs { is_pair(source, pair.key) and pair.is_exact(source) }
+}
+
+pub spec fn is_pair(source: Table, key: [Size]) -> Bool {
+  key.size == 2 and key[0] < key[1] < source.columns.size
+}
+
+// If this pair determines anything that its columns don't, it's among these findings.
+pub spec fn covers(pairs: [Finding], source: Table, a: Size, b: Size) -> Bool {
+  every column: Size {
+    if is_minimal(source, [a, b], column) {
+      any pair in pairs { pair.key == [a, b] }
+    }
+  }
+}
+
 pub fn Findings.all(self) -> List<Finding> { [@constants] + @singles + @pairs }
 
 // The findings for the keys that this one contains.
 fn Findings.parts_of(self, key: [Size]) -> List<read Finding> {
+  claim every column: Size {
+    (any part in result { part.fixed.has(column) }) == @part_fixes(key, column)
+  }
+
   var parts = List<read Finding>()
   parts.push(@constants)
   if key.size == 2 {
@@ -42,39 +109,115 @@ pub fn Findings.determined_by(self, finding: Finding) -> Set<Size> {
 }
 
 pub fn discover(source: Table, search: Search) -> Findings {
-  width = source.columns.size
-  all_rows = Groups.of(source, [])
-  var audit = Audit(source, search, [], []), first_sorter = Sorter(source)
-  audit.check(source, all_rows, none, edit first_sorter)
-  var findings = Findings { constants: audit.finish(source), singles: [], pairs: [] }
-  inquiry = Inquiry { source, search, whole_rows: groups.whole_row_codes(source) }
-  findings.singles = parallel.filled_by(width, column => {
-    var sorter = Sorter(source)
-    inquiry.examine(findings, [column], all_rows, column, edit sorter)
-  })
+  proved require source.is_numbered()
 
-  if search.tries_pairs {
-    by_column = parallel.filled_by(width, column => inquiry.examine_pairs(findings, column))
-    findings.pairs = by_column.join([]).sorted_by(finding => finding.key)
+  // Every dependency that's found is true, and none on one or two columns is overlooked.
+  claim result.are_exact(source) and result.singles.size == source.columns.size
+  claim if search.tries_pairs {
+    every b in 0..source.columns.size {
+      every a in 0..b { covers(result.pairs, source, a, b) }
+    }
   }
 
+  all_rows = Groups.of(source, [])
+  var findings = Findings {
+    constants: find_constants(source, search, all_rows),
+    singles: [],
+    pairs: [],
+  }
+
+  inquiry = Inquiry { source, search, whole_rows: groups.whole_row_codes(source) }
+  findings.singles = inquiry.find_singles(findings, all_rows)
+  if search.tries_pairs { findings.pairs = inquiry.find_pairs(findings) }
   findings
+}
+
+fn find_constants(source: Table, search: Search, all_rows: Groups) -> Finding {
+  proved require all_rows.are_for(source, [])
+  claim result.key == [] and result.is_exact(source)
+
+  var audit = Audit(source, search, [], []), sorter = Sorter(source)
+  audit.check(source, all_rows, none, edit sorter)
+  prove every column: Size {
+    agree_in(all_rows, all_rows.size(), source, column) == determines(source, [], column)
+  } by {
+    agreement_is_dependency(all_rows, source, [], column)
+  }
+
+  audit.finish(source)
 }
 
 // What's the same for every key.
 type Inquiry { source: read Table, search: Search, whole_rows: List<Code> }
+  claim @source.is_numbered() and every column: Size { vouches(@whole_rows, @source, column) }
+
+fn Inquiry.find_singles(self, findings: Findings, all_rows: Groups) -> List<Finding> {
+  proved require findings.are_exact(@source) and all_rows.are_for(@source, [])
+  claim result.size == @source.columns.size
+  claim every column, single in result { single.key == [column] and single.is_exact(@source) }
+
+  parallel.filled_by(@source.columns.size, column => @examine_single(findings, all_rows, column))
+}
+
+fn Inquiry.examine_single(self, findings: Findings, all_rows: Groups, column: Size) -> Finding {
+  proved require findings.are_exact(@source) and all_rows.are_for(@source, [])
+  proved require column < @source.columns.size
+  claim result.key == [column] and result.is_exact(@source)
+
+  var sorter = Sorter(@source)
+  @examine(findings, [column], all_rows, column, edit sorter)
+}
+
+fn Inquiry.find_pairs(self, findings: Findings) -> List<Finding> {
+  proved require findings.are_exact(@source) and findings.singles.size == @source.columns.size
+  claim every pair in result { is_pair(@source, pair.key) and pair.is_exact(@source) }
+  claim every b in 0..@source.columns.size {
+    every a in 0..b { covers(result, @source, a, b) }
+  }
+
+  by_lead = parallel.filled_by(@source.columns.size, lead => @examine_pairs(findings, lead))
+  prove every lead, found in by_lead { @has_pairs_of(findings, lead, found) }
+  pairs = in_order(by_lead)
+  prove every b in 0..@source.columns.size {
+    every a in 0..b { covers(pairs, @source, a, b) }
+  } by {
+    prove covers(by_lead[a], @source, a, b) or covers(by_lead[b], @source, a, b)
+  }
+
+  pairs
+}
+
+fn in_order(lists: [List<Finding>]) -> List<Finding> {
+  claim every finding: Finding {
+    result.has(finding) == any list in lists { list.has(finding) }
+  }
+
+  lists.flat_map(list => list).sorted_by(finding => (finding.key[0], finding.key[1]))
+}
 
 // Examines the pairs in which `lead` is the column that repeats less, so that it has the fewer rows
 // to split.
 fn Inquiry.examine_pairs(self, findings: Findings, lead: Size) -> List<Finding> {
+  proved require findings.are_exact(@source) and findings.singles.size == @source.columns.size
+  claim @has_pairs_of(findings, lead, result)
+
   lead_groups = Groups.of(@source, [lead])
   lead_finding = findings.singles[lead]
   var sorter = Sorter(@source), found = List<Finding>()
   for other, other_finding in findings.singles {
+    invariant every pair in found { is_pair(@source, pair.key) and pair.is_exact(@source) }
+    invariant every done in 0..other {
+      if findings.leads(lead, done) { covers(found, @source, min(lead, done), max(lead, done)) }
+    }
+
     if (other_finding.repeats, other) <= (lead_finding.repeats, lead) { continue }
 
     // A column that `lead` determines splits none of its groups, so the pair would tell no more.
-    if lead_finding.fixed.has(other) or findings.constants.fixed.has(other) { continue }
+    if lead_finding.fixed.has(other) or findings.constants.fixed.has(other) {
+      proof pair_adds_nothing(@source, lead, other)
+      continue
+    }
+
     key: Key = [min(lead, other), max(lead, other)]
     finding = @examine(findings, key, lead_groups, other, edit sorter)
     if finding.fixed.size + finding.spoiled.size > 0 { found.push(finding) }
@@ -93,9 +236,22 @@ fn Inquiry.examine(
   last: Size,
   edit sorter: Sorter,
 ) -> Finding {
+  proved require findings.are_exact(@source) and 1 <= key.size <= 2
+  proved require key.size == 1 or findings.singles.size == @source.columns.size
+  proved require every part in key { part < @source.columns.size }
+  proved require splits_into(coarse, @source, last, key)
+  claim result.key == key and result.is_exact(@source)
+
   var audit = Audit(@source, @search, key, findings.parts_of(key)), batch = Groups.empty()
   var witness: [Code]? = none, next_review = 0
   for index in 0..coarse.count() {
+    invariant audit.key == key and audit.is_vouched_for(@source, witness)
+    invariant every column: Size {
+      audit.is_clear(column)
+        == (findings.is_open(@source, key, column)
+          and holds_in(coarse, index, @source, key, column))
+    }
+
     // Fewer suspects may have a better witness. Looking for one is slow, so it's done ever less.
     if audit.repeats >= next_review {
       witness = @best_witness(findings, audit.suspects)
@@ -104,8 +260,20 @@ fn Inquiry.examine(
 
     batch.clear()
     sorter.split(coarse.get(index), @source.columns[last].value_codes(), edit batch)
+    prove every column: Size {
+      agree_in(batch, batch.size(), @source, column)
+        == holds_among(coarse.members(index), @source, key, column)
+    } by {
+      batch_stands_for_group(coarse, index, batch, @source, last, key, column)
+    }
+
     audit.check(@source, batch, witness, edit sorter)
     if audit.suspects.is_empty() { break }
+  }
+
+  prove every column: Size {
+    audit.is_clear(column)
+      == (findings.is_open(@source, key, column) and determines(@source, key, column))
   }
 
   audit.finish(@source)
@@ -115,11 +283,21 @@ fn Inquiry.examine(
 // customer's columns identify the customer, and checking its id stands in for all of the others.
 fn Inquiry.best_witness(self, findings: Findings, suspects: [Suspect]) -> [Code] {
   from self
+  proved require findings.are_exact(@source)
+  claim every suspect in suspects { vouches(result, @source, suspect.column) }
 
   var codes: [Code] = @whole_rows, most_repeats = 0
   for column, single in findings.singles {
+    invariant every suspect in suspects { vouches(codes, @source, suspect.column) }
+
     if single.repeats <= most_repeats or single.fixed.size + 1 < suspects.size { continue }
     if suspects.all(suspect => suspect.column == column or single.fixed.has(suspect.column)) {
+      prove every suspect in suspects {
+        vouches(@source.columns[column].codes, @source, suspect.column)
+      } by {
+        codes_vouch(@source, column, suspect.column)
+      }
+
       (codes, most_repeats) = (@source.columns[column].codes, single.repeats)
     }
   }
@@ -134,32 +312,94 @@ type Suspect { column: Size, limit: Size, tally: Tally = Tally {} }
 type Audit { key: Key, repeats: Size = 0, suspects: List<Suspect> }
 
 fn Audit.new(source: Table, search: Search, key: Key, parts: [read Finding]) -> Audit {
+  claim result.key == key
+  claim every column: Size {
+    result.is_clear(column)
+      == (column < source.columns.size
+        and not key.has(column)
+        and not any part in parts { part.fixed.has(column) })
+  }
+
   usual_limit = spoilers.exception_limit(search.max_exceptions, source.row_count(), key.size)
   var limits = List<Size?>.filled(source.columns.size, usual_limit)
   for part in parts {
     for column in part.spoiled { limits[column] = 0 }
   }
 
-  for part in parts {
-    for column in part.fixed { limits[column] = none }
+  prove limits.size == source.columns.size and every limit in limits { limit is not none }
+  for at, part in parts {
+    invariant limits.size == source.columns.size
+    invariant every column, limit in limits {
+      (limit is none) == any done in parts[..at] { done.fixed.has(column) }
+    }
+
+    close(edit limits, part.fixed)
   }
 
-  for column in key { limits[column] = none }
+  close(edit limits, key)
   var suspects = List<Suspect>()
   for column, open in limits {
+    invariant every suspect in suspects {
+      suspect.column < column and limits[suspect.column] is not none
+    }
+
+    invariant every done in 0..column {
+      if limits[done] is not none { has_clear(suspects, done) }
+    }
+
     if open is some(limit) { suspects.push(Suspect { column, limit }) }
   }
 
   Audit { key, suspects }
 }
 
+// Rules these columns out.
+fn close(edit limits: List<Size?>, columns: [Size]) {
+  claim limits.size == old limits.size
+  claim every column, limit in limits {
+    limit == if columns.has(column) { none } else { (old limits)[column] }
+  }
+
+  for column in columns { limits[column] = none }
+}
+
 fn Audit.check(edit self, source: Table, batch: Groups, witness: [Code]?, edit sorter: Sorter) {
+  proved require @is_vouched_for(source, witness)
+  proved require every a: Row {
+    if batch.joins(a, a) { a < source.row_count() }
+  }
+
+  claim @key == old @key and @is_vouched_for(source, witness)
+  claim every column: Size {
+    @is_clear(column)
+      == ((old self).is_clear(column) and agree_in(batch, batch.size(), source, column))
+  }
+
   @repeats += batch.repeats()
   for index in 0..batch.count() {
+    invariant @key == old @key and @is_vouched_for(source, witness)
+    invariant every column: Size {
+      @is_clear(column) == ((old self).is_clear(column) and agree_in(batch, index, source, column))
+    }
+
     rows = batch.get(index)
-    if witness is some(codes) and agree(rows, codes) { continue }
+    prove every row in rows { batch.joins(row, row) }
+    if witness is some(codes) and agree(rows, codes) {
+      prove every suspect in @suspects { are_alike(rows, source, suspect.column) }
+      continue
+    }
+
     var has_ruled_out = false
-    for edit suspect in @suspects {
+    spec before = @suspects
+    for at, edit suspect in @suspects {
+      invariant @suspects.size == before.size
+      invariant every i, now in @suspects {
+        now.column == before[i].column
+          and (now.tally.exceptions == 0)
+            == (before[i].tally.exceptions == 0
+              and (i >= at or are_alike(rows, source, now.column)))
+      }
+
       codes = source.columns[suspect.column].codes
       if agree(rows, codes) { continue }
       edit tally = suspect.tally
@@ -168,13 +408,24 @@ fn Audit.check(edit self, source: Table, batch: Groups, witness: [Code]?, edit s
       if tally.exceptions > suspect.limit { has_ruled_out = true }
     }
 
+    prove every column: Size {
+      has_clear(@suspects, column)
+        == (has_clear(before, column) and are_alike(rows, source, column))
+    }
+
+    spec tallied = @suspects
     if has_ruled_out {
       @suspects.retain(suspect => suspect.tally.exceptions <= suspect.limit)
     }
+
+    prove every column: Size { has_clear(@suspects, column) == has_clear(tallied, column) }
   }
 }
 
 fn Audit.finish(take self, source: Table) -> Finding {
+  claim result.key == old @key
+  claim every column: Size { result.fixed.has(column) == (old self).is_clear(column) }
+
   var finding = Finding { key: take @key, repeats: @repeats, fixed: [], spoiled: [] }
   for suspect in @suspects {
     if suspect.tally.exceptions == 0 {

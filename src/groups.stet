@@ -72,14 +72,50 @@ pub fn Groups.of(source: Table, key: [Size]) -> Groups {
   groups
 }
 
+pub spec fn spelled_alike(source: Table, position: Int, a: Row, b: Row) -> Bool {
+  if source.columns.get(position) is some(column) { column.codes.get(a) == column.codes.get(b) }
+}
+
+// Rows that have one of these codes in common are spelled alike in this column.
+pub spec fn vouches(codes: [Code], source: Table, column: Int) -> Bool {
+  every a: Row {
+    every b: Row {
+      if a < source.row_count() and b < source.row_count() and codes.get(a) == codes.get(b) {
+        spelled_alike(source, column, a, b)
+      }
+    }
+  }
+}
+
 // Returns a code for each row, which only rows that are spelled alike throughout have in common.
 pub fn whole_row_codes(source: Table) -> List<Code> {
+  claim every column: Size { vouches(result, source, column) }
+
   var duplicates = Groups.of(source, []), sorter = Sorter(source)
-  for column in source.columns { duplicates = sorter.refine(duplicates, column.codes) }
+  for at, column in source.columns {
+    invariant every a: Row {
+      every b: Row {
+        if duplicates.joins(a, b) {
+          every done in 0..at { spelled_alike(source, done, a, b) }
+        }
+      }
+    }
+
+    duplicates = sorter.refine(duplicates, column.codes)
+  }
+
   var codes = List.filled_by(source.row_count(), row => Code(row))
   for index in 0..duplicates.count() {
+    invariant codes.size == source.row_count()
+      and every row, code in codes { code == row or duplicates.joins(Row(row), code) }
+
     rows = duplicates.get(index)
-    for row in rows { codes[row] = rows[0] }
+    for row in rows {
+      invariant codes.size == source.row_count()
+        and every other, code in codes { code == other or duplicates.joins(Row(other), code) }
+
+      codes[row] = rows[0]
+    }
   }
 
   codes

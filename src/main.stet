@@ -70,6 +70,8 @@ fn Options.search(self) -> Search {
 }
 
 fn read_document(input: [u8], options: Options) -> Document {
+  claim if succeeds { result.contents.is_numbered() }
+
   dialect = options.dialect(input)
   tables.read_document(input, dialect) catch e {
     hint = match e.problem {
@@ -83,6 +85,8 @@ fn read_document(input: [u8], options: Options) -> Document {
 }
 
 fn study(source: Table, options: Options) -> (Findings, Plan) {
+  proved require source.is_numbered()
+
   findings = dependencies.discover(source, options.search())
   (findings, planner.plan(source.columns.size, offers.collect(source, findings)))
 }
