@@ -85,6 +85,13 @@ pub spec fn covers(pairs: [Finding], source: Table, a: Size, b: Size) -> Bool {
 
 pub fn Findings.all(self) -> List<Finding> { [@constants] + @singles + @pairs }
 
+pub spec fn Findings.part_fixes(self, key: [Size], column: Size) -> Bool {
+  @constants.fixed.has(column)
+    or (key.size == 2 and any part in key {
+      @singles.get(part) is some(single) and single.fixed.has(column)
+    })
+}
+
 // The findings for the keys that this one contains.
 fn Findings.parts_of(self, key: [Size]) -> List<read Finding> {
   claim every column: Size {
@@ -102,8 +109,23 @@ fn Findings.parts_of(self, key: [Size]) -> List<read Finding> {
 
 // All of the other columns that a key determines, including those that a part of it does.
 pub fn Findings.determined_by(self, finding: Finding) -> Set<Size> {
+  claim every column: Size {
+    result.has(column)
+      == (not finding.key.has(column)
+        and (finding.fixed.has(column) or @part_fixes(finding.key, column)))
+  }
+
   var columns = Set.of(finding.fixed)
-  for part in @parts_of(finding.key) { columns.extend(part.fixed) }
+  parts = @parts_of(finding.key)
+  for at, part in parts {
+    invariant every column: Size {
+      columns.has(column)
+        == (finding.fixed.has(column) or any done in parts[..at] { done.fixed.has(column) })
+    }
+
+    columns.extend(part.fixed)
+  }
+
   columns.retain(column => not finding.key.has(column))
   columns
 }

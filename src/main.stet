@@ -84,8 +84,15 @@ fn read_document(input: [u8], options: Options) -> Document {
   }
 }
 
+spec fn is_exception_free(plan: Plan, source: Table) -> Bool {
+  every lookup in plan.lookups {
+    every column in lookup.moved { dependencies.determines(source, lookup.key, column) }
+  }
+}
+
 fn study(source: Table, options: Options) -> (Findings, Plan) {
   proved require source.is_numbered()
+  claim result.0.are_exact(source) and is_exception_free(result.1, source)
 
   findings = dependencies.discover(source, options.search())
   (findings, planner.plan(source.columns.size, offers.collect(source, findings)))
@@ -110,6 +117,9 @@ fn split_file(file: Path, folder: Path, options: Options) {
   claim before split.make_pieces(original, _, _) {
     any io.read(from, _) returned contents { from == file and contents == original }
   }
+
+  // A dependency with even one exception is never used for a split.
+  claim before split.make_pieces(_, studied, chosen) { is_exception_free(chosen, studied.contents) }
 
   // The save would refuse too, but only after a search that may be long.
   if io.exists(folder) { fail io.error(folder, :exists) }

@@ -1,6 +1,6 @@
 // What each possible split would save, in bytes of the files that `Table.write_rows` writes.
 import parallel
-import ./dependencies { Finding, Findings }
+import ./dependencies { Finding, Findings, determines }
 import ./groups { Groups, Key }
 import ./tables { Column, Row, Table }
 
@@ -11,9 +11,16 @@ pub data Move { column: Size, gain: Int }
 // of `moves`.
 pub data Offer { key: Key, cost: Int, moves: List<Move> }
 
+pub spec fn Offer.is_true_of(self, source: Table) -> Bool {
+  every move in @moves { determines(source, @key, move.column) }
+}
+
 // Returns the offers that could pay for themselves, single columns first. A pair that determines
 // nothing of its own isn't among them, since a table for each of its columns would be no larger.
 pub fn collect(source: Table, findings: Findings) -> List<Offer> {
+  proved require findings.are_exact(source)
+  claim every offer in result { offer.is_true_of(source) }
+
   totals = parallel.map(source.columns, column => {
     column.codes.sum(code => column.spellings[code].size + 1)
   })
@@ -21,19 +28,22 @@ pub fn collect(source: Table, findings: Findings) -> List<Offer> {
   useful = (
     findings.singles + findings.pairs.filter(finding => not finding.fixed.is_empty())
   ).filter(finding => finding.repeats > 0)
-  parallel
-    .map(useful, finding => price(source, findings, totals, finding))
-    .filter(offer => offer.moves.sum(move => move.gain) > offer.cost)
+  prove every finding in useful { finding.is_exact(source) }
+  priced = parallel.map(useful, finding => price(source, findings, totals, finding))
+  prove every at, offer in priced { useful[at].is_exact(source) and offer.is_true_of(source) }
+  priced.filter(offer => offer.moves.sum(move => move.gain) > offer.cost)
 }
 
 fn price(source: Table, findings: Findings, totals: [Int], finding: Finding) -> Offer {
+  claim if findings.are_exact(source) and finding.is_exact(source) { result.is_true_of(source) }
+
   rows = Groups.of(source, finding.key).first_rows(source.row_count())
   cost = finding.key.sum(position => {
     column = source.columns[position]
     stored_size(column, rows) + if source.dialect.has_header { column.heading.size + 1 } else { 0 }
   })
 
-  moves = findings.determined_by(finding).map(column => {
+  moves = findings.determined_by(finding).keys().map(column => {
     Move { column, gain: totals[column] - stored_size(source.columns[column], rows) }
   })
 

@@ -14,7 +14,18 @@ pub data Plan { lookups: List<Lookup>, saving: Int, is_best: Bool }
 const usual_steps = 100_000_000
 const steps_per_offer = 8
 
+pub spec fn Lookup.is_among(self, offers: [Offer]) -> Bool {
+  any offer in offers {
+    offer.key == @key and every column in @moved {
+      any move in offer.moves { move.column == column }
+    }
+  }
+}
+
 pub fn plan(width: Size, offers: [Offer], max_steps: Int = usual_steps) -> Plan {
+  // Wherever the search stops, it has only moved columns as it was offered.
+  claim every lookup in result.lookups { lookup.is_among(offers) }
+
   var good = Choice(width, offers)
   good.improve(offers)
   var search = Exhaustive(width, offers, good, max_steps)
@@ -32,12 +43,25 @@ type Home { offer: Size, gain: Int }
 // `loads` is how many columns have moved to each offer. One with none isn't paid for.
 type Choice { homes: List<Home?>, loads: List<Size>, saving: Int = 0 }
 
+spec fn is_offered(offers: [Offer], column: Int, home: Home?) -> Bool {
+  if home is some(found) {
+    offers.get(found.offer) is some(offer) and any move in offer.moves { move.column == column }
+  }
+}
+
+spec fn Choice.keeps_to(self, offers: [Offer]) -> Bool {
+  every column, home in @homes { is_offered(offers, column, home) }
+}
+
 fn Choice.new(width: Size, offers: [Offer]) -> Choice {
   Choice { homes: List<Home?>.filled(width, none), loads: List<Size>.filled(offers.size, 0) }
 }
 
 // Moves a column, or brings it back to the main table if `home` is none.
 fn Choice.place(edit self, offers: [Offer], column: Size, home: Home?) {
+  proved require @keeps_to(offers) and is_offered(offers, column, home)
+  claim @keeps_to(offers)
+
   if @homes[column] is some(former) {
     @loads[former.offer] -= 1
     @saving -= former.gain
@@ -69,6 +93,9 @@ fn Choice.needed_for(self, offers: [Offer], offer: Size) -> List<Size> {
 
 // Moves every column to this offer that gains more there. Returns where they were.
 fn Choice.accept(edit self, offers: [Offer], offer: Size) -> List<(Size, Home?)> {
+  proved require @keeps_to(offers)
+  claim @keeps_to(offers) and every entry in result { is_offered(offers, entry.0, entry.1) }
+
   needed = @needed_for(offers, offer)
   var former = List<(Size, Home?)>()
   for move in offers[offer].moves {
@@ -82,6 +109,9 @@ fn Choice.accept(edit self, offers: [Offer], offer: Size) -> List<(Size, Home?)>
 
 // Accepts the offer that saves the most, again and again until none saves anything.
 fn Choice.fill(edit self, offers: [Offer], barred: Size?) {
+  proved require @keeps_to(offers)
+  claim @keeps_to(offers)
+
   loop {
     var best: Size? = none, best_saving = @saving
     for offer in 0..offers.size {
@@ -98,6 +128,9 @@ fn Choice.fill(edit self, offers: [Offer], barred: Size?) {
 // The greatest single saving can stand in the way of two that add up to more. So after filling,
 // this tries to do without each table in turn.
 fn Choice.improve(edit self, offers: [Offer]) {
+  proved require @keeps_to(offers)
+  claim @keeps_to(offers)
+
   @fill(offers, none)
   loop {
     saving_before = @saving
@@ -118,8 +151,15 @@ fn Choice.improve(edit self, offers: [Offer]) {
 }
 
 fn Choice.lookups(self, offers: [Offer]) -> List<Lookup> {
+  proved require @keeps_to(offers)
+  claim every lookup in result { lookup.is_among(offers) }
+
   var moved = Map<Size, List<Size>>()
   for column, home in @homes {
+    invariant every offer, columns in moved {
+      every earlier in columns { is_offered(offers, earlier, Home { offer, gain: 0 }) }
+    }
+
     if home is some(found) { moved.get_or_insert(found.offer, []).push(column) }
   }
 
@@ -140,15 +180,37 @@ type Exhaustive {
   was_cut_short: Bool = false,
 }
 
+spec fn are_offered(offers: [Offer], options: [List<Home>]) -> Bool {
+  every column, homes in options {
+    every home in homes { is_offered(offers, column, home) }
+  }
+}
+
+spec fn Exhaustive.keeps_to(self, offers: [Offer]) -> Bool {
+  @best.keeps_to(offers) and @current.keeps_to(offers) and are_offered(offers, @options)
+}
+
 fn Exhaustive.new(width: Size, offers: [Offer], best: Choice, max_steps: Int) -> Exhaustive {
+  proved require best.keeps_to(offers)
+  claim result.keeps_to(offers)
+
   var options = List.filled(width, List<Home>())
   for position, offer in offers {
+    invariant are_offered(offers, options)
+
     for move in offer.moves {
+      invariant are_offered(offers, options)
+
       options[move.column].push(Home { offer: position, gain: move.gain })
     }
   }
 
-  for edit homes in options { homes.sort_by(home => -home.gain) }
+  for edit homes in options {
+    invariant are_offered(offers, options)
+
+    homes.sort_by(home => -home.gain)
+  }
+
   order = List
     .filled_by(width, column => Size(column))
     .filter(column => not options[column].is_empty())
@@ -166,6 +228,9 @@ fn Exhaustive.new(width: Size, offers: [Offer], best: Choice, max_steps: Int) ->
 // Tries every home for the columns from `depth` on. Each level takes a step for every column, so
 // the limit on steps limits the depth too.
 fn Exhaustive.decide(edit self, offers: [Offer], depth: Size) {
+  proved require @keeps_to(offers)
+  claim @keeps_to(offers)
+
   if @current.saving > @best.saving { @best = @current }
   if depth == @order.size or @current.saving + @most_to_gain(offers) <= @best.saving { return }
   if @steps_left <= 0 {

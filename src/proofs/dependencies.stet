@@ -1,13 +1,6 @@
 // What's true as the search goes on, and why its shortcuts are safe.
 part of dependencies
 
-spec fn Findings.part_fixes(self, key: [Size], column: Size) -> Bool {
-  @constants.fixed.has(column)
-    or (key.size == 2 and any part in key {
-      @singles.get(part) is some(single) and single.fixed.has(column)
-    })
-}
-
 // Whether an audit of this key starts with the column as a suspect.
 spec fn Findings.is_open(self, source: Table, key: [Size], column: Size) -> Bool {
   column < source.columns.size and not key.has(column) and not @part_fixes(key, column)
