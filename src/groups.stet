@@ -1,6 +1,6 @@
 // The rows that share a key, group by group. A row that has its key to itself can't break a
 // dependency or save any space, so it's in no group.
-part sorter, proofs/sorter
+part sorter, proofs/groups, proofs/sorter
 
 import ./tables { Code, Row, Table }
 
@@ -39,9 +39,19 @@ pub spec fn same_key(source: Table, key: [Size], a: Row, b: Row) -> Bool {
   }
 }
 
+spec fn is_in_order(rows: [Row]) -> Bool {
+  every j in 0..rows.size {
+    every i in 0..j { rows[i] < rows[j] }
+  }
+}
+
+spec fn Groups.are_in_order(self) -> Bool {
+  every index in 0..@size() { is_in_order(@members(index)) }
+}
+
 // Two rows are in one group just if they have the same key.
 pub spec fn Groups.are_for(self, source: Table, key: [Size]) -> Bool {
-  every a: Row {
+  @are_in_order() and every a: Row {
     every b: Row {
       (if @joins(a, b) { same_key(source, key, a, b) })
         and if a != b and same_key(source, key, a, b) { @joins(a, b) }
@@ -133,14 +143,53 @@ pub fn Groups.get(self, index: Int) -> [Row] {
 pub fn Groups.repeats(self) -> Size { @rows.size - @ends.size }
 
 // The first row with each key, in order. These are the rows that a lookup table keeps.
-pub fn Groups.first_rows(self, row_count: Size) -> List<Row> {
-  var is_repeat = List.filled(row_count, false)
-  for index in 0..@count() {
-    for row in @get(index)[1..] { is_repeat[row] = true }
+pub fn first_rows(source: Table, key: [Size]) -> List<Row> {
+  claim is_in_order(result)
+  claim every row: Row {
+    result.has(row)
+      == (row < source.row_count()
+        and not any earlier: Row { earlier < row and same_key(source, key, earlier, row) })
+  }
+
+  key_groups = Groups.of(source, key)
+  var is_repeat = List.filled(source.row_count(), false)
+  for index in 0..key_groups.count() {
+    invariant is_repeat.size == source.row_count()
+    invariant every row: Row {
+      (is_repeat.get(row) == true)
+        == any done in 0..index { follows_another(key_groups.members(done), row) }
+    }
+
+    repeats = key_groups.get(index)[1..]
+    spec before = is_repeat
+    for at, row in repeats {
+      invariant is_repeat.size == before.size
+      invariant every other: Row {
+        (is_repeat.get(other) == true) == (before.get(other) == true or repeats[..at].has(other))
+      }
+
+      is_repeat[row] = true
+    }
+
+    prove every row: Row {
+      repeats.has(row) == follows_another(key_groups.members(index), row)
+    } by {
+      only_the_first_leads(key_groups.members(index), row)
+    }
+  }
+
+  prove every row: Row {
+    (is_repeat.get(row) == true)
+      == any earlier: Row { earlier < row and same_key(source, key, earlier, row) }
+  } by {
+    repeats_follow_another(key_groups, source, key, row)
   }
 
   var rows = List<Row>()
   for row, repeats in is_repeat {
+    invariant is_in_order(rows)
+    invariant every other: Row { rows.has(other) == (other < row and not is_repeat[other]) }
+
     if not repeats { rows.push(Row(row)) }
   }
 

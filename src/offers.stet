@@ -1,7 +1,7 @@
 // What each possible split would save, in bytes of the files that `Table.write_rows` writes.
 import parallel
 import ./dependencies { Finding, Findings, determines }
-import ./groups { Groups, Key }
+import ./groups { Key }
 import ./tables { Column, Row, Table }
 
 // `gain` is the size of the cells that are no longer repeated once the column has moved.
@@ -37,7 +37,7 @@ pub fn collect(source: Table, findings: Findings) -> List<Offer> {
 fn price(source: Table, findings: Findings, totals: [Int], finding: Finding) -> Offer {
   claim if findings.are_exact(source) and finding.is_exact(source) { result.is_true_of(source) }
 
-  rows = Groups.of(source, finding.key).first_rows(source.row_count())
+  rows = groups.first_rows(source, finding.key)
   cost = finding.key.sum(position => {
     column = source.columns[position]
     stored_size(column, rows) + if source.dialect.has_header { column.heading.size + 1 } else { 0 }

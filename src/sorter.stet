@@ -17,6 +17,7 @@ pub fn Sorter.new(source: Table) -> Sorter {
 
 // Splits every group by another column.
 pub fn Sorter.refine(edit self, groups: Groups, codes: [Code]) -> Groups {
+  claim if groups.are_in_order() { result.are_in_order() }
   claim every a: Row {
     every b: Row {
       (if result.joins(a, b) { groups.joins(a, b) and codes.get(a) == codes.get(b) })
@@ -26,6 +27,7 @@ pub fn Sorter.refine(edit self, groups: Groups, codes: [Code]) -> Groups {
 
   var refined = Groups {}
   for index in 0..groups.count() {
+    invariant if groups.are_in_order() { refined.are_in_order() }
     invariant every a: Row {
       every b: Row {
         if refined.joins(a, b) { groups.joins(a, b) and codes.get(a) == codes.get(b) }
@@ -48,6 +50,7 @@ pub fn Sorter.refine(edit self, groups: Groups, codes: [Code]) -> Groups {
 
 // Adds a group to `into` for each code that several of these rows have.
 pub fn Sorter.split(edit self, rows: [Row], codes: [Code], edit into: Groups) {
+  claim if is_in_order(rows) and (old into).are_in_order() { into.are_in_order() }
   claim every a: Row {
     every b: Row {
       spec is_pair = rows.has(a) and rows.has(b) and codes.get(a) == codes.get(b)
@@ -67,6 +70,12 @@ pub fn Sorter.split(edit self, rows: [Row], codes: [Code], edit into: Groups) {
 
   reset(edit @slots, edit @seen)
   prove adds_groups(old into, into, rows, codes, added)
+  prove every code in added {
+    if is_in_order(rows) { is_in_order(with_code(rows, codes, code)) }
+  } by {
+    with_code_keeps_order(rows, codes, code)
+  }
+
   prove every a: Row {
     every b: Row {
       spec is_pair = rows.has(a) and rows.has(b) and codes.get(a) == codes.get(b)

@@ -1,6 +1,6 @@
 // Carries a plan out: makes the smaller files and their description, in memory.
 import json
-import ./groups { Groups }
+import ./groups
 import ./join
 import ./names
 import ./planner { Plan }
@@ -30,7 +30,7 @@ fn cut(input: [u8], document: Document, plan: Plan) -> Pieces {
   var homes = List.filled(labels.size, main_file)
   for lookup in plan.lookups {
     file = "{names.file_stem(edit stems, lookup.key.map(column => labels[column]))}.{extension}"
-    rows = Groups.of(source, lookup.key).first_rows(source.row_count())
+    rows = groups.first_rows(source, lookup.key)
     files[file] = source.write_rows(lookup.key + lookup.moved, rows)
     key = lookup.key.map(column => KeyColumn {
       column: labels[column],
