@@ -1,7 +1,7 @@
 // Dependencies that only a few rows spoil: which ones are worth listing, and which rows those are.
 // Among the rows that share a key, the commonest spelling is taken to be right, and the earliest
 // wins a tie. Every other row is an *exception*.
-import ./groups { Groups }
+import ./groups { Groups, spelled_alike }
 import ./tables { Code, Row, Table }
 
 fn one_percent(row_count: Size) -> Size { max(1, row_count / 100) }
@@ -32,22 +32,81 @@ pub fn Tally.is_convincing(self, key_size: Size, repeats: Size, row_count: Size)
 // is how many do.
 pub data Spoiler { row: Row, usual_row: Row, usual_count: Size }
 
+spec fn lists(found: [Spoiler], row: Row) -> Bool {
+  any spoiler in found { spoiler.row == row }
+}
+
+// The row shares a group with its usual row, and is spelled differently.
+spec fn Spoiler.is_real(self, source: Table, key_groups: Groups, column: Size) -> Bool {
+  key_groups.joins(@row, @usual_row) and not spelled_alike(source, column, @row, @usual_row)
+}
+
+// The rows that aren't listed agree with each other.
+spec fn leaves_alike(found: [Spoiler], rows: [Row], source: Table, column: Size) -> Bool {
+  every a in rows {
+    every b in rows {
+      lists(found, a) or lists(found, b) or spelled_alike(source, column, a, b)
+    }
+  }
+}
+
 // Returns the exceptions to a dependency in the file's order, given the groups of its key.
 pub fn find(source: Table, key_groups: Groups, column: Size) -> List<Spoiler> {
+  // No row is blamed without a reason, and the dependency is perfect without those that are.
+  claim every spoiler in result { spoiler.is_real(source, key_groups, column) }
+  claim every index in 0..key_groups.size() {
+    leaves_alike(result, key_groups.members(index), source, column)
+  }
+
   codes = source.columns[column].codes
   var found = List<Spoiler>()
   for index in 0..key_groups.count() {
+    invariant every spoiler in found { spoiler.is_real(source, key_groups, column) }
+    invariant every done in 0..index {
+      leaves_alike(found, key_groups.members(done), source, column)
+    }
+
     rows = key_groups.get(index)
     if groups.agree(rows, codes) { continue }
-    var counts = Map<Code, Int>()
-    for row in rows { counts.increment(codes[row]) }
-    usual_row = rows.min_by(row => -counts[codes[row]]) else panic("a group has rows")
-    usual_count = counts[codes[usual_row]]
-    for row in rows {
+    (usual_row, usual_count) = find_usual(rows, codes)
+    spec before = found
+    for at, row in rows {
+      invariant every spoiler in found { spoiler.is_real(source, key_groups, column) }
+      invariant every other: Row {
+        if lists(before, other) { lists(found, other) }
+      }
+
+      invariant every done in rows[..at] {
+        lists(found, done) or spelled_alike(source, column, done, usual_row)
+      }
+
       if codes[row] != codes[usual_row] { found.push(Spoiler { row, usual_row, usual_count }) }
     }
   }
 
   found.sort_by(spoiler => spoiler.row)
   found
+}
+
+spec fn count_alike(rows: [Row], codes: [Code], code: Code?) -> Int {
+  rows.count(row => codes.get(row) == code)
+}
+
+// Returns the first row that has the commonest code, and how many do.
+fn find_usual(rows: [Row], codes: [Code]) -> (Row, Size) {
+  claim rows.has(result.0) and result.1 == count_alike(rows, codes, codes.get(result.0))
+  claim every row in rows { count_alike(rows, codes, codes.get(row)) <= result.1 }
+
+  var counts = Map<Code, Int>()
+  for at, row in rows {
+    invariant every done in rows[..at] { done < codes.size and counts.has(codes[done]) }
+    invariant every code: Code {
+      (counts.get(code) else 0) == count_alike(rows[..at], codes, code)
+    }
+
+    counts.increment(codes[row])
+  }
+
+  usual_row = rows.min_by(row => -counts[codes[row]]) else panic("a group has rows")
+  (usual_row, counts[codes[usual_row]])
 }
