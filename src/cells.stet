@@ -75,19 +75,18 @@ pub fn Dialect.cell_size(self, input: [u8]) -> Size {
 
   var at = 1
   loop {
+    // Every quotation mark since the opening one has been doubled.
     invariant 1 <= at <= input.size and is_escaped(input[1..at])
 
     spec start = at
     at += 1 + (input[at..].find('"') else fail QuoteError.unclosed_quote)
     prove is_escaped(input[1..at - 1]) by {
-      plain_text_is_escaped(input[start..at - 1])
       escaped_parts_join(input[1..start], input[start..at - 1])
     }
 
     if at == input.size or @ends_cell(input[at]) { return at }
     if input[at] != '"' { fail QuoteError.text_after_quote }
     proof escaped_parts_join(input[1..at - 1], ['"', '"'])
-    prove input[1..at + 1] == input[1..at - 1] + ['"', '"']
     at += 1
   }
 }
@@ -125,15 +124,7 @@ pub fn Dialect.number_values(self, spellings: [[u8]], edit values: Map<Value, ()
   var numbers = List<u32>()
   numbers.reserve(spellings.size)
   for at, spelling in spellings {
-    invariant numbers.size == at and (old values.keys()).is_prefix_of(values.keys())
-    invariant every i, number in numbers {
-      number < values.size and @spells(spellings[i], values.keys()[number])
-    }
-
     invariant values.size <= old values.size + at
-    invariant if values.size == old values.size + at {
-      every i, number in numbers { number == old values.size + i }
-    }
 
     numbers.push(u32(values.position_or_insert(@value(spelling), ())))
   }

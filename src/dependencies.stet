@@ -310,8 +310,6 @@ fn Inquiry.best_witness(self, findings: Findings, suspects: [Suspect]) -> [Code]
 
   var codes: [Code] = @whole_rows, most_repeats = 0
   for column, single in findings.singles {
-    invariant every suspect in suspects { vouches(codes, @source, suspect.column) }
-
     if single.repeats <= most_repeats or single.fixed.size + 1 < suspects.size { continue }
     if suspects.all(suspect => suspect.column == column or single.fixed.has(suspect.column)) {
       prove every suspect in suspects {
@@ -348,9 +346,7 @@ fn Audit.new(source: Table, search: Search, key: Key, parts: [read Finding]) -> 
     for column in part.spoiled { limits[column] = 0 }
   }
 
-  prove limits.size == source.columns.size and every limit in limits { limit is not none }
   for at, part in parts {
-    invariant limits.size == source.columns.size
     invariant every column, limit in limits {
       (limit is none) == any done in parts[..at] { done.fixed.has(column) }
     }
@@ -361,10 +357,6 @@ fn Audit.new(source: Table, search: Search, key: Key, parts: [read Finding]) -> 
   close(edit limits, key)
   var suspects = List<Suspect>()
   for column, open in limits {
-    invariant every suspect in suspects {
-      suspect.column < column and limits[suspect.column] is not none
-    }
-
     invariant every done in 0..column {
       if limits[done] is not none { has_clear(suspects, done) }
     }
@@ -400,21 +392,19 @@ fn Audit.check(edit self, source: Table, batch: Groups, witness: [Code]?, edit s
   @repeats += batch.repeats()
   for index in 0..batch.count() {
     invariant @key == old @key and @is_vouched_for(source, witness)
+
+    // A suspect stays clear for just as long as every group agrees in it.
     invariant every column: Size {
       @is_clear(column) == ((old self).is_clear(column) and agree_in(batch, index, source, column))
     }
 
     rows = batch.get(index)
     prove every row in rows { batch.joins(row, row) }
-    if witness is some(codes) and agree(rows, codes) {
-      prove every suspect in @suspects { are_alike(rows, source, suspect.column) }
-      continue
-    }
+    if witness is some(codes) and agree(rows, codes) { continue }
 
     var has_ruled_out = false
     spec before = @suspects
     for at, edit suspect in @suspects {
-      invariant @suspects.size == before.size
       invariant every i, now in @suspects {
         now.column == before[i].column
           and (now.tally.exceptions == 0)
@@ -430,17 +420,9 @@ fn Audit.check(edit self, source: Table, batch: Groups, witness: [Code]?, edit s
       if tally.exceptions > suspect.limit { has_ruled_out = true }
     }
 
-    prove every column: Size {
-      has_clear(@suspects, column)
-        == (has_clear(before, column) and are_alike(rows, source, column))
-    }
-
-    spec tallied = @suspects
     if has_ruled_out {
       @suspects.retain(suspect => suspect.tally.exceptions <= suspect.limit)
     }
-
-    prove every column: Size { has_clear(@suspects, column) == has_clear(tallied, column) }
   }
 }
 

@@ -68,10 +68,6 @@ pub fn Groups.of(source: Table, key: [Size]) -> Groups {
   if row_count < 2 { return Groups {} }
   var groups = Groups { rows: List.filled_by(row_count, row => Row(row)), ends: [row_count] }
   var sorter = Sorter(source)
-  prove groups.members(0) == groups.rows
-  prove every row: Row { groups.members(0).has(row) == (row < row_count) } by {
-    prove if row < row_count { groups.rows[row] == row }
-  }
 
   for at, column in key {
     invariant groups.are_for(source, key[..at])
@@ -120,12 +116,7 @@ pub fn whole_row_codes(source: Table) -> List<Code> {
       and every row, code in codes { code == row or duplicates.joins(Row(row), code) }
 
     rows = duplicates.get(index)
-    for row in rows {
-      invariant codes.size == source.row_count()
-        and every other, code in codes { code == other or duplicates.joins(Row(other), code) }
-
-      codes[row] = rows[0]
-    }
+    for row in rows { codes[row] = rows[0] }
   }
 
   codes
@@ -154,7 +145,6 @@ pub fn first_rows(source: Table, key: [Size]) -> List<Row> {
   key_groups = Groups.of(source, key)
   var is_repeat = List.filled(source.row_count(), false)
   for index in 0..key_groups.count() {
-    invariant is_repeat.size == source.row_count()
     invariant every row: Row {
       (is_repeat.get(row) == true)
         == any done in 0..index { follows_another(key_groups.members(done), row) }
@@ -163,18 +153,11 @@ pub fn first_rows(source: Table, key: [Size]) -> List<Row> {
     repeats = key_groups.get(index)[1..]
     spec before = is_repeat
     for at, row in repeats {
-      invariant is_repeat.size == before.size
       invariant every other: Row {
         (is_repeat.get(other) == true) == (before.get(other) == true or repeats[..at].has(other))
       }
 
       is_repeat[row] = true
-    }
-
-    prove every row: Row {
-      repeats.has(row) == follows_another(key_groups.members(index), row)
-    } by {
-      only_the_first_leads(key_groups.members(index), row)
     }
   }
 
@@ -187,7 +170,6 @@ pub fn first_rows(source: Table, key: [Size]) -> List<Row> {
 
   var rows = List<Row>()
   for row, repeats in is_repeat {
-    invariant is_in_order(rows)
     invariant every other: Row { rows.has(other) == (other < row and not is_repeat[other]) }
 
     if not repeats { rows.push(Row(row)) }

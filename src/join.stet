@@ -54,20 +54,12 @@ fn join_tables(files: Files, described: Schema) -> List<u8> {
   main = read_piece(files, described.main.file, described.main.columns.size, dialect)
   var joined = Joined()
   row_count = main.row_count()
-  for position, column in take main.columns {
-    invariant has_rows(joined, row_count)
-
-    joined[described.main.columns[position]] = column
-  }
+  for position, column in take main.columns { joined[described.main.columns[position]] = column }
 
   for lookup in described.lookups {
-    invariant has_rows(joined, row_count)
-
     piece = read_piece(files, lookup.file, lookup.key.size + lookup.columns.size, dialect)
     rows = find_rows(joined, row_count, lookup, piece)
     for position, name in lookup.columns {
-      invariant has_rows(joined, row_count)
-
       joined[name] = piece.columns[lookup.key.size + position].select(rows)
     }
   }
@@ -138,7 +130,6 @@ fn find_rows(joined: Joined, row_count: Size, lookup: LookupTable, piece: Table)
   var wanted = List.filled(row_count, KeyCode(0))
   var offered = List.filled(piece.row_count(), KeyCode(0))
   for position, part in lookup.key {
-    invariant wanted.size == row_count and offered.size == piece.row_count()
     invariant every earlier in lookup.key[..position] { joined.has(earlier.column) }
     invariant every a in 0..offered.size {
       every b in 0..offered.size {
@@ -218,16 +209,7 @@ fn add_numbers(
   }
 
   numbers = dialect.number_values(column.spellings, edit values)
-  for row, code in column.codes {
-    invariant keys.size == old keys.size
-    invariant every later in row..keys.size { keys[later] == (old keys)[later] }
-    invariant every done in 0..row {
-      column.codes[done] < numbers.size
-        and keys[done] == (old keys)[done] * numbers_per_part + numbers[column.codes[done]]
-    }
-
-    keys[row] = keys[row] * numbers_per_part + numbers[code]
-  }
+  for row, code in column.codes { keys[row] = keys[row] * numbers_per_part + numbers[code] }
 }
 
 type Mismatch = repeated(row: Size) | absent(row: Size)

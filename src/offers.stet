@@ -30,7 +30,6 @@ pub fn collect(source: Table, findings: Findings) -> List<Offer> {
   ).filter(finding => finding.repeats > 0)
   prove every finding in useful { finding.is_exact(source) }
   priced = parallel.map(useful, finding => price(source, findings, totals, finding))
-  prove every at, offer in priced { useful[at].is_exact(source) and offer.is_true_of(source) }
   priced.filter(offer => offer.moves.sum(move => move.gain) > offer.cost)
 }
 

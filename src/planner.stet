@@ -199,17 +199,11 @@ fn Exhaustive.new(width: Size, offers: [Offer], best: Choice, max_steps: Int) ->
     invariant are_offered(offers, options)
 
     for move in offer.moves {
-      invariant are_offered(offers, options)
-
       options[move.column].push(Home { offer: position, gain: move.gain })
     }
   }
 
-  for edit homes in options {
-    invariant are_offered(offers, options)
-
-    homes.sort_by(home => -home.gain)
-  }
+  for edit homes in options { homes.sort_by(home => -home.gain) }
 
   order = List
     .filled_by(width, column => Size(column))

@@ -27,7 +27,6 @@ pub fn Sorter.refine(edit self, groups: Groups, codes: [Code]) -> Groups {
 
   var refined = Groups {}
   for index in 0..groups.count() {
-    invariant if groups.are_in_order() { refined.are_in_order() }
     invariant every a: Row {
       every b: Row {
         if refined.joins(a, b) { groups.joins(a, b) and codes.get(a) == codes.get(b) }
@@ -69,11 +68,11 @@ pub fn Sorter.split(edit self, rows: [Row], codes: [Code], edit into: Groups) {
   }
 
   reset(edit @slots, edit @seen)
+
+  // This is what the three passes achieve together, and the claims follow from it.
   prove adds_groups(old into, into, rows, codes, added)
   prove every code in added {
     if is_in_order(rows) { is_in_order(with_code(rows, codes, code)) }
-  } by {
-    with_code_keeps_order(rows, codes, code)
   }
 
   prove every a: Row {
@@ -124,13 +123,7 @@ inline fn lay_out(
   var end = start
   spec var added = List<Code>()
   for at, code in seen {
-    invariant slots.size == old slots.size
-      and ends.size == old ends.size + added.size
-      and (old ends).is_prefix_of(ends)
     invariant end == start_of(ends, ends.size) and is_laid_out(rows, codes, slots, ends, added)
-    invariant every j in 0..added.size {
-      every i in 0..j { added[i] != added[j] }
-    }
 
     invariant every other: Code {
       added.has(other) == (seen[..at].has(other) and with_code(rows, codes, other).size >= 2)
@@ -143,8 +136,6 @@ inline fn lay_out(
       }
     }
 
-    prove not seen[..at].has(code)
-    prove slots.get(code) == with_code(rows, codes, code).size
     if slots[code] == 1 {
       slots[code] = 0
     } else {
@@ -221,10 +212,6 @@ pub fn Sorter.count_exceptions(edit self, rows: [Row], codes: [Code], limit: Siz
 
   var commonest: u32 = 0, exceptions = 0
   for at, row in rows {
-    invariant every other: Code {
-      if (@slots.get(other) else 0) != 0 { @seen.has(other) }
-    }
-
     invariant exceptions >= 0
       and if exceptions == 0 {
         commonest == at
@@ -253,14 +240,7 @@ fn reset(edit slots: List<u32>, edit seen: List<Code>) {
 
   claim is_clean(slots, seen)
 
-  for at, code in seen {
-    invariant slots.size == old slots.size
-    invariant every other: Code {
-      if (slots.get(other) else 0) != 0 { seen[at..].has(other) }
-    }
-
-    slots[code] = 0
-  }
+  for code in seen { slots[code] = 0 }
 
   seen.clear()
 }

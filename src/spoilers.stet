@@ -61,11 +61,6 @@ pub fn find(source: Table, key_groups: Groups, column: Size) -> List<Spoiler> {
   codes = source.columns[column].codes
   var found = List<Spoiler>()
   for index in 0..key_groups.count() {
-    invariant every spoiler in found { spoiler.is_real(source, key_groups, column) }
-    invariant every done in 0..index {
-      leaves_alike(found, key_groups.members(done), source, column)
-    }
-
     rows = key_groups.get(index)
     if groups.agree(rows, codes) { continue }
     (usual_row, usual_count) = find_usual(rows, codes)

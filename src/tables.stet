@@ -154,8 +154,6 @@ fn read_from(input: [u8], start: Size, dialect: Dialect) -> Document {
     at += record_size + ending.size
     if pending.size >= batch_cells or at == input.size {
       builders.parallel_each((position, edit builder) => {
-        invariant every other in builders { other.has_cells(dialect) }
-
         for i in position..pending.size by record.size {
           invariant builder.has_cells(dialect)
 
@@ -168,11 +166,7 @@ fn read_from(input: [u8], start: Size, dialect: Dialect) -> Document {
   }
 
   var columns = List<Column>()
-  for builder in take builders {
-    invariant every column in columns { column.is_numbered(dialect) }
-
-    columns.push(builder.finish(dialect))
-  }
+  for builder in take builders { columns.push(builder.finish(dialect)) }
 
   Document { contents: Table { dialect, columns }, layout, lines }
 }
@@ -187,8 +181,6 @@ fn read_record(input: [u8], dialect: Dialect, edit record: List<[u8]>) -> Size {
   record.clear()
   var at = 0
   loop {
-    invariant every cell in record { dialect.is_cell(cell) }
-
     end = at + dialect.cell_size(input[at..])
     record.push(input[at..end])
     if end == input.size or input[end] != dialect.delimiter { return end }
@@ -267,8 +259,6 @@ fn merge_spellings(spellings: [[u8]], codes: [Code], dialect: Dialect) -> List<C
   // Most columns quote all of their values or none, and then there's nothing to compare.
   quoted = spellings.count(spelling => dialect.is_quoted(spelling))
   if quoted == 0 or quoted == spellings.count(spelling => spelling.size > 0) {
-    prove quoted == 0
-      or every spelling in spellings { spelling.size == 0 or dialect.opens_quote(spelling) }
     prove every spelling in spellings {
       if dialect.opens_quote(spelling) {
         spelling == ['"'] + cells.escaped(dialect.text_of(spelling)) + ['"']

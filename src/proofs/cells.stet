@@ -25,8 +25,3 @@ proof fn escaped_parts_join(a: [u8], b: [u8]) {
   require is_escaped(a) and is_escaped(b)
   claim is_escaped(a + b)
 }
-
-proof fn plain_text_is_escaped(text: [u8]) {
-  require not text.has('"')
-  claim is_escaped(text)
-}

@@ -33,12 +33,6 @@ spec fn agree_in(batch: Groups, count: Int, source: Table, column: Size) -> Bool
 proof fn agreement_is_dependency(key_groups: Groups, source: Table, key: [Size], column: Size) {
   require key_groups.are_for(source, key)
   claim agree_in(key_groups, key_groups.size(), source, column) == determines(source, key, column)
-
-  prove every at in 0..key_groups.size() {
-    every a in key_groups.members(at) {
-      every b in key_groups.members(at) { key_groups.joins(a, b) }
-    }
-  }
 }
 
 // The dependency has no exception among these rows.
@@ -116,24 +110,10 @@ spec fn Inquiry.has_pairs_of(self, findings: Findings, lead: Size, found: [Findi
     }
 }
 
-// Rows that are spelled alike have the same value.
-proof fn alike_is_same_key(source: Table, column: Size) {
-  require source.is_numbered()
-  claim every a: Row {
-    every b: Row {
-      if a < source.row_count() and b < source.row_count() and spelled_alike(source, column, a, b) {
-        same_key(source, [column], a, b)
-      }
-    }
-  }
-}
-
 proof fn codes_vouch(source: Table, witness: Size, column: Size) {
   require source.is_numbered() and witness < source.columns.size
   require column == witness or determines(source, [witness], column)
   claim vouches(source.columns[witness].codes, source, column)
-
-  alike_is_same_key(source, witness)
 }
 
 proof fn pair_adds_nothing(source: Table, lead: Size, other: Size) {
@@ -142,7 +122,6 @@ proof fn pair_adds_nothing(source: Table, lead: Size, other: Size) {
     not is_minimal(source, [min(lead, other), max(lead, other)], column)
   }
 
-  alike_is_same_key(source, other)
   prove every a: Row {
     every b: Row {
       if same_key(source, [lead], a, b) {

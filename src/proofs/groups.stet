@@ -1,13 +1,8 @@
-// Lemmas about the order of the rows in a group.
+// Why the rows after the first in each group are those that repeat a key.
 part of groups
 
 spec fn follows_another(rows: [Row], row: Row) -> Bool {
   rows.has(row) and any earlier in rows { earlier < row }
-}
-
-proof fn only_the_first_leads(rows: [Row], row: Row) {
-  require is_in_order(rows) and rows.size > 0
-  claim rows[1..].has(row) == follows_another(rows, row)
 }
 
 proof fn repeats_follow_another(key_groups: Groups, source: Table, key: [Size], row: Row) {
@@ -20,9 +15,4 @@ proof fn repeats_follow_another(key_groups: Groups, source: Table, key: [Size], 
       if key_groups.members(index).has(row) { key_groups.joins(earlier, row) }
     }
   }
-}
-
-proof fn with_code_keeps_order(rows: [Row], codes: [Code], code: Int) {
-  require is_in_order(rows)
-  claim is_in_order(with_code(rows, codes, code))
 }

@@ -72,8 +72,5 @@ proof fn joins_after_split(
   if a != b and rows.has(a) and rows.has(b) and codes.get(a) == codes.get(b) {
     same = with_code(rows, codes, codes[a])
     prove same.has(a) and same.has(b)
-    prove same.size >= 2
-    prove added.has(codes[a])
-    if added.find(codes[a]) is some(at) { prove after.members(before.size() + at) == same }
   }
 }
