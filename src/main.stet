@@ -93,6 +93,10 @@ spec fn is_exception_free(plan: Plan, source: Table) -> Bool {
 fn study(source: Table, options: Options) -> (Findings, Plan) {
   proved require source.is_numbered()
   claim result.0.are_exact(source) and is_exception_free(result.1, source)
+  claim result.0.singles.size == source.columns.size
+  claim options.no_pairs or every b in 0..source.columns.size {
+    every a in 0..b { dependencies.covers(result.0.pairs, source, a, b) }
+  }
 
   findings = dependencies.discover(source, options.search())
   (findings, planner.plan(source.columns.size, offers.collect(source, findings)))

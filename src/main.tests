@@ -90,6 +90,7 @@ test "a pair of columns can be a key" with scenarios {
   with_tool(() => {
     write_file("prices", "shop,item,price\n1,a,5\n1,b,6\n2,a,6\n2,b,6\n1,a,5\n")
     expect run_command("analyze prices").stdout.contains("  (shop, item) -> price  [4 keys]\n")
+    expect run_command("analyze prices --max-exceptions 0").stdout.contains("(shop, item) -> price")
     expect not run_command("analyze prices --no-pairs").stdout.contains("(")
   })
 }
