@@ -45,20 +45,34 @@ output says so.
 ## How sure is it?
 
 **Checked on every run.** Before `split` saves anything, it joins the pieces and compares the result
-with the input. It's proved that it saves no pieces but those that passed. The join refuses a key that
-has two rows, so this also stops a split by a dependency with an exception. `join` compares its result
-with the original's SHA-256 before it writes any of it.
+with the input. `join` compares its result with the SHA-256 in schema.json before it writes any of
+it, which stops damage, but not someone who changes that checksum too. It's proved that neither check
+can be skipped. That the checks pass for a sound file is only tested.
 
-**Proved.**
-- A cell is read as missing exactly if it has no bytes at all, so `""` never is.
-- The test of whether a group of rows agrees in a column is exact. Forming the groups is only tested.
-- Given the rows' keys as numbers, the join gives every row, in order, the lookup row with its key.
-  It refuses exactly if a key is absent or occurs twice. Numbering the keys is only tested.
-- `analyze` changes no file.
+**Proved,** for files of any width. These start from the cells that were read, and say nothing of a
+run that crashes. Cutting the file into cells, and putting the results into words, are only tested.
+- Two cells count as one value just if they hold the same text, quoted or not, and both or neither
+  are missing. Only a cell with no bytes at all is missing, so `""` never is.
+- Every dependency that the search finds is true, and it overlooks none on one column or, without
+  `--no-pairs`, on two. It leaves out just those that a part of the key already gives.
+- The chosen splits only use dependencies that have no exception, even if the search was cut short.
+- The rows that are picked for a lookup table are the first with each key, and no others.
+- Each row that's blamed for spoiling a dependency differs from one with the same key, and without
+  those rows the dependency is perfect. That they're the fewest, and which spoiled dependencies get
+  listed, are only tested.
+- The join gives every row, in order, the lookup row that has its key's values. That step refuses
+  just if a key or its column is absent, or a key occurs twice.
+- `analyze` changes no file. The other commands only write by two calls of Stet's library, which
+  aren't told to replace anything.
 
 **Only tested.**
-- The dependencies, the spoiling rows and the size of the chosen tables match those of slow models,
-  on generated files of up to five columns.
+- The report's dependencies, counts and spoiling rows match those of a slow model, word for word, on
+  generated files of up to 12 columns with chains and duplicate rows. The findings do on up to 16.
+- No other splits save more, on generated files of up to nine columns. Wherever the limit on steps
+  stops the search, the plan can be joined, saves what it says, and is only called the best if it is.
+  A file that reaches the real limit gets the warning in the summary and the report.
+- The saved tables hold the right cells, and schema.json and the summary are true of them, on
+  generated files of up to ten columns.
 - Reading and writing keep every byte. A file of 300,000 rows is also joined again by SQLite.
 - Nothing is overwritten, and a kill, a power loss or a failing disk leaves a whole result or none.
 
