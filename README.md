@@ -46,8 +46,8 @@ output says so.
 
 **Checked on every run.** Before `split` saves anything, it joins the pieces and compares the result
 with the input. `join` compares its result with the SHA-256 in schema.json before it writes any of
-it, which stops damage, but not someone who changes that checksum too. It's proved that neither check
-can be skipped. That the checks pass for a sound file is only tested.
+it, which stops damage, but not someone who changes that checksum too. It's proved that neither
+check can be skipped. That the checks pass for a sound file is only tested.
 
 **Proved,** for files of any width. These start from the cells that were read, and say nothing of a
 run that crashes. Cutting the file into cells, and putting the results into words, are only tested.
@@ -68,9 +68,9 @@ run that crashes. Cutting the file into cells, and putting the results into word
 **Only tested.**
 - The report's dependencies, counts and spoiling rows match those of a slow model, word for word, on
   generated files of up to 12 columns with chains and duplicate rows. The findings do on up to 16.
-- No other splits save more, on generated files of up to nine columns. Wherever the limit on steps
-  stops the search, the plan can be joined, saves what it says, and is only called the best if it is.
-  A file that reaches the real limit gets the warning in the summary and the report.
+- No other splits save more than those that are called the best, on generated files of up to nine
+  columns. Wherever the limit on steps stops the search, the plan can be joined and saves what it
+  says. A file that reaches the real limit gets the warning in the summary and the report.
 - The saved tables hold the right cells, and schema.json and the summary are true of them, on
   generated files of up to ten columns.
 - Reading and writing keep every byte. A file of 300,000 rows is also joined again by SQLite.

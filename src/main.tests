@@ -267,7 +267,19 @@ fn check_tables(export: Export, described: Schema) {
 fn check_summary(export: Export, input: Str, described: Schema, summary: Str) {
   size = described.table_files().sum(file => saved(file).size)
   saving = export.text().size - size
-  verdict = if saving == 0 {
+  options = Options {
+    delimiter: none,
+    no_header: false,
+    no_quotes: false,
+    no_pairs: false,
+    max_exceptions: none,
+  }
+
+  (_, plan) = study(tables.read_document(input, Dialect {}).contents, options)
+  verdict = if not plan.is_best {
+    "There were too many ways to split this to try them all. "
+      + "The best that were found save {saving.with_noun("byte", "bytes")}"
+  } else if saving == 0 {
     "No split saves any space"
   } else {
     "The best splits save {saving.with_noun("byte", "bytes")}"

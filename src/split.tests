@@ -135,14 +135,31 @@ fn model_best_saving(export: Export) -> Int {
   best[best.size - 1]
 }
 
-test "no splits save more in a wide file either" (seed: u64) {
-  set_time_limit(120s)
-  export = wide.generate(seed, 9)
+// Checks a wide file's plan against the model's saving, and returns whether the search finished.
+fn check_plan(export: Export) -> Bool {
   input = export.text()
   document = tables.read_document(input, Dialect {})
   plan = plan_for(document)
   pieces = make_pieces(input, document, plan)
-  expect plan.is_best and plan.saving == model_best_saving(export)
+  best = model_best_saving(export)
+  expect plan.saving == best or (plan.saving < best and not plan.is_best)
   expect pieces.described.table_files().sum(file => pieces.files[file].size)
     == input.size - plan.saving
+  plan.is_best
+}
+
+test "no splits save more in a wide file either, unless the search was cut short" (seed: u64) {
+  set_time_limit(120s)
+  _ = check_plan(wide.generate(seed, 9))
+}
+
+test "the search finishes on ordinary files of up to nine columns" {
+  set_time_limit(120s)
+  for seed in 0..300 { expect check_plan(wide.generate(u64(seed), 9)) }
+}
+
+// Nearly all of its columns determine each other, and ruling out every plan takes too many steps.
+test "nine columns with only three different rows can reach the limit" {
+  set_time_limit(120s)
+  expect not check_plan(wide.generate(16384, 9))
 }
