@@ -342,3 +342,13 @@ test "the save itself refuses a name that's taken, even by an empty folder"
   expect io.list_names("empty").is_empty() and io.list_names("full") == ["main.csv"]
   expect io.read_text("full/main.csv") == "mine" and io.read_text("file") == "mine"
 }
+
+test "a repeated heading isn't given the name of a later column" with scenarios {
+  with_tool(() => {
+    write_file("in", "a,a,a_2,town\n1,p,1,Fürth\n2,p,2,Fürth\n3,q,1,Ulm\n4,q,2,Ulm\n5,p,1,Fürth\n")
+    report = run_command("analyze in").stdout
+    expect report.contains("  a_3 -> town  [2 keys]\n") and not report.contains("  a_2 -> town")
+    expect run_command("split in out").exit_code == 0
+    expect join.read_schema(saved("schema.json")).original.columns == ["a", "a_3", "a_2", "town"]
+  })
+}
