@@ -1,4 +1,5 @@
 // The names that reports and descriptions use. The pieces keep the headings as they were.
+import ./cells { Dialect }
 import ./tables { Table }
 
 // Returns bytes from the file as text. What isn't UTF-8 is most likely Latin-1, so it's read as
@@ -10,16 +11,29 @@ pub fn decode(bytes: [u8]) -> Text {
   text
 }
 
+// The name that a column's heading gives it, unless that's blank.
+fn heading_name(dialect: Dialect, heading: [u8]) -> Text? {
+  if dialect.value(heading) is :text(bytes) and not bytes.is_empty() { decode(bytes) } else { none }
+}
+
 // Returns a different name for each column, even if headings are blank or repeat.
 pub fn column_names(source: Table) -> List<Text> {
-  var taken = Set<Text>()
-  for position, column in source.columns {
-    name = match source.dialect.value(column.heading) {
-      :text(bytes) if not bytes.is_empty() => decode(bytes)
-      else => "column_{position + 1}"
-    }
+  unique_names(source.columns.map(column => heading_name(source.dialect, column.heading)))
+}
 
-    _ = claim_name(edit taken, name)
+fn unique_names(headings: [Text?]) -> List<Text> {
+  claim result.size == headings.size and every a in 0..result.size {
+    every b in 0..a { result[a] != result[b] }
+  }
+
+  // A heading is the name of the first column that has it, and so of no other.
+  claim every position, heading in headings {
+    if heading is some(name) and not headings[..position].has(heading) { result[position] == name }
+  }
+
+  var taken = Set<Text>()
+  for position, heading in headings {
+    _ = claim_name(edit taken, heading else "column_{position + 1}")
   }
 
   taken.keys()
