@@ -44,7 +44,8 @@
 - A quote inside an unquoted cell is an ordinary character. Text after a closing quote is refused.
 - Only an empty cell is missing. `NULL`, `NA` and `\N` are ordinary values, and spaces count.
 - In reports and schema.json, a column with no heading is `column_N`, and a repeated name gets `_2`,
-  `_3` and so on. The pieces keep their headings, or have none if the original had none.
+  `_3` and so on, skipping any name that's another column's heading. The pieces keep their headings,
+  or have none if the original had none.
 - The pieces end in .tsv if the delimiter is a tab, and otherwise in .csv.
 - `split` refuses a folder that exists, even an empty one.
 - `join` refuses pieces that were edited, unless they still give the original.

@@ -31,12 +31,26 @@ fn unique_names(headings: [Text?]) -> List<Text> {
     if heading is some(name) and not headings[..position].has(heading) { result[position] == name }
   }
 
-  var taken = Set<Text>()
+  // A name that's made up has to avoid the later headings too.
+  var taken = Set.of(headings.filter_map(heading => heading)), names = List<Text>()
   for position, heading in headings {
-    _ = claim_name(edit taken, heading else "column_{position + 1}")
+    invariant every name in names { taken.has(name) }
+    invariant every other in headings {
+      if other is some(name) { taken.has(name) }
+    }
+
+    invariant every other in headings {
+      if other is some(name) { names.has(name) == headings[..position].has(other) }
+    }
+
+    if heading is some(name) and not names.has(name) {
+      names.push(name)
+    } else {
+      names.push(claim_name(edit taken, heading else "column_{position + 1}"))
+    }
   }
 
-  taken.keys()
+  names
 }
 
 // Two of these fit in a file's name on any system.
@@ -58,7 +72,8 @@ pub fn file_stem(edit taken: Set<Text>, key: [Text]) -> Text {
 
 // Takes this name, or else the first of name_2, name_3 and so on that's free.
 fn claim_name(edit taken: Set<Text>, wanted: Str) -> Text {
-  claim not (old taken).has(result) and taken.has(result)
+  claim not (old taken).has(result)
+  claim every name: Text { taken.has(name) == (name == result or (old taken).has(name)) }
 
   var name: Text = wanted, number = 1
   while taken.has(name) {

@@ -2,7 +2,8 @@ import ./cells { Dialect }
 
 test "every column gets a name of its own" {
   expect column_names(tables.read_table("a,\"a\",,\"\",a_2\n", Dialect {}))
-    == ["a", "a_2", "column_3", "column_4", "a_2_2"]
+    == ["a", "a_3", "column_3", "column_4", "a_2"]
+  expect column_names(tables.read_table(",column_1\n", Dialect {})) == ["column_1_2", "column_1"]
   expect column_names(tables.read_table("a,b\n", Dialect { has_header: false }))
     == ["column_1", "column_2"]
 }
