@@ -1,5 +1,9 @@
 import random
+import tasks
+import ./cells { Dialect }
+import ./dependencies { Search }
 import ./offers { Move }
+import ./tables
 
 fn offer(key: Key, cost: Int, gains: [(Size, Int)]) -> Offer {
   Offer { key, cost, moves: gains.map(((column, gain)) => Move { column, gain }) }
@@ -131,4 +135,24 @@ fn random_offer(edit rng: random.Rng) -> Offer {
   }
 
   Offer { key, cost: 1 + rng.below(20), moves }
+}
+
+// The planner should take about a second. This fails if it takes ten.
+fn plan_in_time(width: Size, offers: [Offer], max_steps: Int = usual_steps) -> Plan {
+  tasks.isolated(limits: tasks.Limits { cpu: :total(10s) }, () => plan(width, offers, max_steps))
+}
+
+// In so few rows, most pairs determine many columns by chance.
+test "a survey of ten people with 250 questions is planned in time" {
+  set_time_limit(120s)
+  var rng = random.new(1), text = ""
+  choices = List.filled_by(250, _ => rng.between(2, 7))
+  for _ in 0..10 {
+    text += choices.map(count => "answer {rng.below(count)}").join(",") + "\n"
+  }
+
+  source = tables.read_table(text, Dialect { has_header: false })
+  priced = offers.collect(source, dependencies.discover(source, Search {}))
+  found = plan_in_time(choices.size, priced)
+  expect found.saving > 0 and saving_of(priced, found.lookups) == found.saving
 }
