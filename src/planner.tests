@@ -156,3 +156,29 @@ test "a survey of ten people with 250 questions is planned in time" {
   found = plan_in_time(choices.size, priced)
   expect found.saving > 0 and saving_of(priced, found.lookups) == found.saving
 }
+
+// From a few offers with many moves to many offers with one. In half of the shapes an offer only
+// moves columns near its key, so that a good plan has many tables.
+fn offers_of_any_shape(edit rng: random.Rng, width: Size) -> List<Offer> {
+  reach = if rng.chance(0.5) { width - 2 } else { rng.between(2, 6) }
+  move_count = rng.between(1, reach)
+  count = rng.between(1, 2_000_000 / (move_count + steps_per_offer))
+  keys = List.filled_by(count, _ => Set.of([rng.below(width), rng.below(width)]).keys().sorted())
+  Set.of(keys).keys().map(key => {
+    gains = List.filled_by(move_count, at => (Size((key[0] + at + 1) % width), 1 + rng.below(99)))
+    offer(
+      key.map(column => Size(column)),
+      1 + rng.below(20),
+      gains.filter(gain => not key.has(gain.0)),
+    )
+  })
+}
+
+test "whatever the offers are like, a plan is found in time, and can be joined" {
+  set_time_limit(120s)
+  var rng = random.new(each(0..4))
+  width = each(30, 300, 3000)
+  drawn = offers_of_any_shape(edit rng, width)
+  found = plan_in_time(width, drawn)
+  expect found.saving > 0 and saving_of(drawn, found.lookups) == found.saving
+}
