@@ -9,10 +9,12 @@ pub data Lookup { key: Key, moved: List<Size> }
 // has moved to an earlier one. `is_best` says that every other plan has been ruled out.
 pub data Plan { lookups: List<Lookup>, saving: Int, is_best: Bool }
 
-// Finding the best plan takes exponential time in general, so the search is given about a second.
-// It's counted in steps, so that a file is split in the same way on every machine.
-const usual_steps = 100_000_000
+// Finding the best plan takes exponential time in general, so a greedy search and then an
+// exhaustive one are each given about a second. That's counted in steps, so that a file is split in
+// the same way on every machine.
+const usual_steps = 150_000_000
 const steps_per_offer = 8
+const steps_per_link = 4  // for each column that a key is reached through
 
 pub spec fn Lookup.is_among(self, offers: [Offer]) -> Bool {
   any offer in offers {
@@ -22,12 +24,17 @@ pub spec fn Lookup.is_among(self, offers: [Offer]) -> Bool {
   }
 }
 
-pub fn plan(width: Size, offers: [Offer], max_steps: Int = usual_steps) -> Plan {
+pub fn plan(
+  width: Size,
+  offers: [Offer],
+  max_steps: Int = usual_steps,
+  max_greedy_steps: Int = usual_steps,
+) -> Plan {
   // Wherever the search stops, it has only moved columns as it was offered.
   claim every lookup in result.lookups { lookup.is_among(offers) }
 
   var good = Choice(width, offers)
-  good.improve(offers)
+  good.improve(offers, max_greedy_steps)
   var search = Exhaustive(width, offers, good, max_steps)
   search.decide(offers, 0)
   Plan {
@@ -36,6 +43,17 @@ pub fn plan(width: Size, offers: [Offer], max_steps: Int = usual_steps) -> Plan 
     is_best: not search.was_cut_short,
   }
 }
+
+// A search pays for each offer that it weighs, and weighs none once its budget is spent.
+type Budget { steps_left: Int }
+
+fn Budget.is_spent(self) -> Bool { @steps_left <= 0 }
+
+fn Budget.pay_for(edit self, offer: Offer, needed: Set<Size>) {
+  @steps_left -= least_steps(offer) + steps_per_link * (needed.size - offer.key.size)
+}
+
+fn least_steps(offer: Offer) -> Int { steps_per_offer + offer.moves.size }
 
 // Where a column has moved to, and what that gains.
 type Home { offer: Size, gain: Int }
@@ -78,25 +96,29 @@ fn Choice.place(edit self, offers: [Offer], column: Size, home: Home?) {
 }
 
 // The columns that a join needs before it can use this offer. None of them may move to it.
-fn Choice.needed_for(self, offers: [Offer], offer: Size) -> List<Size> {
-  var needed = copy offers[offer].key, at = 0
-  while at < needed.size {
-    if @homes[needed[at]] is some(home) {
-      for column in offers[home.offer].key { needed.push_unique(column) }
+fn Choice.needed_for(self, offers: [Offer], offer: Size) -> Set<Size> {
+  var needed = Set<Size>(), pending = copy offers[offer].key
+  while pending.pop() is some(column) {
+    if needed.add(column) and @homes[column] is some(home) {
+      pending.extend(offers[home.offer].key)
     }
-
-    at += 1
   }
 
   needed
 }
 
 // Moves every column to this offer that gains more there. Returns where they were.
-fn Choice.accept(edit self, offers: [Offer], offer: Size) -> List<(Size, Home?)> {
+fn Choice.accept(
+  edit self,
+  offers: [Offer],
+  offer: Size,
+  edit budget: Budget,
+) -> List<(Size, Home?)> {
   proved require @keeps_to(offers)
   claim @keeps_to(offers) and every entry in result { is_offered(offers, entry.0, entry.1) }
 
   needed = @needed_for(offers, offer)
+  budget.pay_for(offers[offer], needed)
   var former = List<(Size, Home?)>()
   for move in offers[offer].moves {
     if move.gain <= (@homes[move.column]?.gain else 0) or needed.has(move.column) { continue }
@@ -107,42 +129,79 @@ fn Choice.accept(edit self, offers: [Offer], offer: Size) -> List<(Size, Home?)>
   former
 }
 
+// How much more would be saved by accepting this offer.
+fn Choice.gain_from(edit self, offers: [Offer], offer: Size, edit budget: Budget) -> Int {
+  proved require @keeps_to(offers)
+  claim @keeps_to(offers)
+
+  former = @accept(offers, offer, edit budget)
+  saving_with = @saving
+  for (column, home) in former { @place(offers, column, home) }
+  saving_with - @saving
+}
+
 // Accepts the offer that saves the most, again and again until none saves anything.
-fn Choice.fill(edit self, offers: [Offer], barred: Size?) {
+fn Choice.fill(edit self, offers: [Offer], barred: Size?, edit budget: Budget) {
   proved require @keeps_to(offers)
   claim @keeps_to(offers)
 
   loop {
-    var best: Size? = none, best_saving = @saving
+    var best: Size? = none, best_gain = 0
     for offer in 0..offers.size {
+      if budget.is_spent() { return }
       if offer == barred { continue }
-      former = @accept(offers, offer)
-      if @saving > best_saving { (best, best_saving) = (offer, @saving) }
-      for (column, home) in former { @place(offers, column, home) }
+      gain = @gain_from(offers, offer, edit budget)
+      if gain > best_gain { (best, best_gain) = (offer, gain) }
     }
 
-    _ = @accept(offers, best else return)
+    _ = @accept(offers, best else return, edit budget)
+  }
+}
+
+// Ranks the offers just once, and accepts each in turn if it still saves anything.
+fn Choice.fill_in_haste(edit self, offers: [Offer], max_steps: Int) {
+  proved require @keeps_to(offers)
+  claim @keeps_to(offers)
+
+  // It may weigh an offer three times, and has the steps for that however many there are.
+  var budget = Budget { steps_left: max_steps + 3 * offers.sum(least_steps) }
+  var ranked = List<(Size, Int)>()
+  for offer in 0..offers.size {
+    if budget.is_spent() { return }
+    gain = @gain_from(offers, offer, edit budget)
+    if gain > 0 { ranked.push((offer, gain)) }
+  }
+
+  ranked.sort_by(((_, gain)) => -gain)
+  for (offer, _) in ranked {
+    if budget.is_spent() { return }
+    if @gain_from(offers, offer, edit budget) > 0 { _ = @accept(offers, offer, edit budget) }
   }
 }
 
 // The greatest single saving can stand in the way of two that add up to more. So after filling,
 // this tries to do without each table in turn.
-fn Choice.improve(edit self, offers: [Offer]) {
+fn Choice.improve(edit self, offers: [Offer], max_steps: Int) {
   proved require @keeps_to(offers)
   claim @keeps_to(offers)
 
-  @fill(offers, none)
+  var budget = Budget { steps_left: max_steps }
+  @fill(offers, none, edit budget)
+
+  // With very many offers, the steps run out after the first few tables.
+  if budget.is_spent() { @fill_in_haste(offers, max_steps) }
   loop {
     saving_before = @saving
     for offer in 0..offers.size {
+      if budget.is_spent() { return }
       if @loads[offer] == 0 { continue }
       var trial = copy self
       for column, home in @homes {
         if home?.offer == offer { trial.place(offers, column, none) }
       }
 
-      trial.fill(offers, offer)
-      trial.fill(offers, none)
+      trial.fill(offers, offer, edit budget)
+      trial.fill(offers, none, edit budget)
       if trial.saving > @saving { self = trial }
     }
 
@@ -176,7 +235,7 @@ type Exhaustive {
   options: List<List<Home>>,  // for each column, with the greatest gain first
   order: List<Size>,          // the columns that can move, in the order that they're decided
   is_decided: List<Bool>,
-  steps_left: Int,
+  budget: Budget,
   was_cut_short: Bool = false,
 }
 
@@ -215,7 +274,7 @@ fn Exhaustive.new(width: Size, offers: [Offer], best: Choice, max_steps: Int) ->
     options,
     order,
     is_decided: List.filled(width, false),
-    steps_left: max_steps,
+    budget: Budget { steps_left: max_steps },
   }
 }
 
@@ -226,11 +285,13 @@ fn Exhaustive.decide(edit self, offers: [Offer], depth: Size) {
   claim @keeps_to(offers)
 
   if @current.saving > @best.saving { @best = @current }
-  if depth == @order.size or @current.saving + @most_to_gain(offers) <= @best.saving { return }
-  if @steps_left <= 0 {
+  if depth == @order.size { return }
+  most = @most_to_gain(offers) else {
     @was_cut_short = true
     return
   }
+
+  if @current.saving + most <= @best.saving { return }
 
   column = @order[depth]
   @is_decided[column] = true
@@ -247,13 +308,15 @@ fn Exhaustive.decide(edit self, offers: [Offer], depth: Size) {
 }
 
 // No choice for the undecided columns can save more than this. Each is given its best home, and
-// pays its share of any table that isn't paid for yet, as if all that can join it did.
-fn Exhaustive.most_to_gain(edit self, offers: [Offer]) -> Int {
+// pays its share of any table that isn't paid for yet, as if all that can join it did. Returns
+// none if the steps run out.
+fn Exhaustive.most_to_gain(edit self, offers: [Offer]) -> Int? {
   var most = List.filled(@options.size, 0)
-  @steps_left -= most.size
+  @budget.steps_left -= most.size
   for position, offer in offers {
-    @steps_left -= offer.moves.size + steps_per_offer
+    if @budget.is_spent() { return none }
     needed = @current.needed_for(offers, position)
+    @budget.pay_for(offer, needed)
     open = offer.moves.filter(move => not @is_decided[move.column] and not needed.has(move.column))
     total = open.sum(move => move.gain)
     cost = if @current.loads[position] == 0 { offer.cost } else { 0 }

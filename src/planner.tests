@@ -182,3 +182,26 @@ test "whatever the offers are like, a plan is found in time, and can be joined" 
   found = plan_in_time(width, drawn)
   expect found.saving > 0 and saving_of(drawn, found.lookups) == found.saving
 }
+
+test "wherever the greedy search is stopped, the plan can be joined, and the best is still found" {
+  set_time_limit(120s)
+  var rng = random.new(3)
+  for _ in 0..100 {
+    var offers = List.filled_by(4 + rng.below(8), _ => random_offer(edit rng))
+    offers.sort_by(offered => offered.key)
+    offers.dedup_by(offered => offered.key)
+    best = model_best(offers, [])
+    for max_greedy_steps in 0..1000 by steps_per_offer {
+      hurried = plan(5, offers, 0, max_greedy_steps)
+      expect saving_of(offers, hurried.lookups) == hurried.saving
+      expect (hurried.saving > 0) == (best > 0)
+      expect plan(5, offers, max_greedy_steps: max_greedy_steps).saving == best
+    }
+  }
+}
+
+test "with no steps at all, every table that's independent of the others is still made" {
+  pairs = List.filled_by(50, at => offer([2 * at], 5, [(2 * at + 1, 10 + at)]))
+  found = plan(100, pairs, max_steps: 0, max_greedy_steps: 0)
+  expect found.lookups.size == 50 and not found.is_best
+}
