@@ -23,3 +23,11 @@ test "a pair's table may also take what one of its columns determines" {
   offer = try offers_for("shop,item,price,town\n" + rows).first_where(found => found.key == [0, 1])
   expect offer.moves == [Move { column: 2, gain: 80 }, Move { column: 3, gain: 80 }]
 }
+
+// A spreadsheet may export all of its 16,384 columns, however few are in use.
+test "blank columns aren't each offered as the key to all the others" {
+  set_time_limit(120s)
+  lines = ["zip,city", "1,Augsburg", "2,Ulm", "1,Augsburg", "1,Augsburg"]
+  found = offers_for(lines.map(line => line + ",".repeat(2000) + "\n").join(""))
+  expect found.sum(offer => offer.moves.size) <= 3 * 2001
+}
