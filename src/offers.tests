@@ -1,5 +1,7 @@
+import random
 import ./cells { Dialect }
 import ./dependencies { Search }
+import ./planner
 
 fn offers_for(text: Str, dialect: Dialect = Dialect {}) -> List<Offer> {
   source = tables.read_table(text, dialect)
@@ -30,4 +32,36 @@ test "blank columns aren't each offered as the key to all the others" {
   lines = ["zip,city", "1,Augsburg", "2,Ulm", "1,Augsburg", "1,Augsburg"]
   found = offers_for(lines.map(line => line + ",".repeat(2000) + "\n").join(""))
   expect found.sum(offer => offer.moves.size) <= 3 * 2001
+}
+
+const cell_sizes = 4
+
+// Up to two columns that vary, and then constant ones whose cells and headings are of any size.
+fn with_constants(seed: u64, count: Size) -> Text {
+  var rng = random.new(seed)
+  varying = rng.below(3)
+  cells = List.filled_by(count, _ => "x".repeat(rng.below(cell_sizes)))
+  var text = List.filled_by(varying + count, _ => "h".repeat(rng.between(1, 30))).join(",") + "\n"
+  for _ in 0..rng.between(2, 30) {
+    text += (List.filled_by(varying, _ => "{rng.below(3)}") + cells).join(",") + "\n"
+  }
+
+  text
+}
+
+test "the number of offers doesn't grow with the number of constant columns" (seed: u64) {
+  set_time_limit(120s)
+  expect offers_for(with_constants(seed, each(10, 100))).size <= 2 + cell_sizes
+}
+
+test "the offers save as much as a table for any column could" (seed: u64) {
+  set_time_limit(120s)
+  source = tables.read_table(with_constants(seed, each(2..=5)), Dialect {})
+  findings = dependencies.discover(source, Search {})
+  all_rows = List.filled_by(source.row_count(), row => Row(row))
+  totals = source.columns.map(column => stored_size(column, all_rows))
+  every_offer = findings.singles.map(finding => price(source, findings, totals, finding))
+  best = planner.plan(source.columns.size, every_offer)
+  found = planner.plan(source.columns.size, collect(source, findings))
+  expect best.is_best and found.is_best and found.saving == best.saving
 }
