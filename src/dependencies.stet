@@ -223,6 +223,17 @@ fn Inquiry.examine_pairs(self, findings: Findings, lead: Size) -> List<Finding> 
   proved require findings.are_exact(@source) and findings.singles.size == @source.columns.size
   claim @has_pairs_of(findings, lead, result)
 
+  // A constant column adds nothing to another, and a file may have thousands of them.
+  if findings.constants.fixed.has(lead) {
+    prove every other in 0..@source.columns.size {
+      covers([], @source, min(lead, other), max(lead, other))
+    } by {
+      pair_adds_nothing(@source, other, lead)
+    }
+
+    return []
+  }
+
   lead_groups = Groups.of(@source, [lead])
   lead_finding = findings.singles[lead]
   var sorter = Sorter(@source), found = List<Finding>()

@@ -25,12 +25,30 @@ pub fn collect(source: Table, findings: Findings) -> List<Offer> {
     column.codes.sum(code => column.spellings[code].size + 1)
   })
 
+  outdone = outdone_constants(source, findings.constants.fixed, totals)
   useful = (
     findings.singles + findings.pairs.filter(finding => not finding.fixed.is_empty())
-  ).filter(finding => finding.repeats > 0)
+  ).filter(finding => finding.repeats > 0 and not outdone.has(finding.key[0]))
   prove every finding in useful { finding.is_exact(source) }
   priced = parallel.map(useful, finding => price(source, findings, totals, finding))
   priced.filter(offer => offer.moves.sum(move => move.gain) > offer.cost)
+}
+
+// Constant columns all determine just each other, and a plan needs at most one table of them. So
+// one makes no better a key than another whose cell and heading are no longer, and can change
+// places with it. A file may have thousands, and an offer for each would list all of the rest.
+fn outdone_constants(source: Table, constants: [Size], totals: [Int]) -> Set<Size> {
+  sizes = constants.map(column => (totals[column], source.columns[column].heading.size, column))
+  var outdone = Set<Size>(), shortest_heading = Int.max_value()
+  for (_, heading_size, column) in sizes.sorted() {
+    if heading_size < shortest_heading {
+      shortest_heading = heading_size
+    } else {
+      outdone.add(column)
+    }
+  }
+
+  outdone
 }
 
 fn price(source: Table, findings: Findings, totals: [Int], finding: Finding) -> Offer {

@@ -17,7 +17,7 @@ test "an offer costs a copy of its key, and gains the repeated cells" {
 
 test "a split that would only break even isn't offered" {
   expect offers_for("a,b\n1,x\n1,x\n1,x\n").is_empty()
-  expect offers_for("a,b\n1,x\n1,x\n1,x\n1,x\n").size == 2
+  expect offers_for("a,b\n1,x\n1,x\n1,x\n1,x\n").size == 1
 }
 
 test "a pair's table may also take what one of its columns determines" {
