@@ -352,3 +352,14 @@ test "a repeated heading isn't given the name of a later column" with scenarios 
     expect join.read_schema(saved("schema.json")).original.columns == ["a", "a_3", "a_2", "town"]
   })
 }
+
+test "without pairs, the report and the summary don't say that no split saves space"
+    with scenarios {
+  with_tool(() => {
+    write_file("prices", "shop,item,price\n" + "1,a,5.00\n1,b,6.00\n2,a,6.00\n2,b,6.00\n".repeat(9))
+    expect run_command("analyze prices").stdout.contains("\nThe best splits save 134 bytes\n")
+    verdict = "Pairs of columns weren't tried. No split by one column saves any space"
+    expect run_command("split prices out --no-pairs").stdout.lines()[0] == verdict
+    expect saved("report.txt").lines()[2] == verdict
+  })
+}
