@@ -3,6 +3,7 @@ import ./dependencies { Search }
 import ./model
 import ./offers
 import ./planner { Lookup }
+import ./report
 import ./samples { Cell, Sample }
 import ./wide { Export }
 
@@ -162,4 +163,21 @@ test "the search finishes on ordinary files of up to nine columns" {
 test "nine columns with only three different rows can reach the limit" {
   set_time_limit(120s)
   expect not check_plan(wide.generate(16384, 9))
+}
+
+test "whatever the options, a report that gives no warning has the best saving" (
+  seed: u64,
+  tries_pairs: Bool,
+  max_exceptions: u8?,
+) {
+  set_time_limit(120s)
+  export = wide.generate(seed, 7)
+  document = tables.read_document(export.text(), Dialect {})
+  search = Search { tries_pairs, max_exceptions: max_exceptions.map(count => Size(count)) }
+  findings = dependencies.discover(document.contents, search)
+  plan = planner.plan(export.width(), offers.collect(document.contents, findings))
+  verdict = report.describe(document, findings, plan).lines()[2]
+  if verdict.starts_with("The best splits") or verdict.starts_with("No split") {
+    expect plan.saving == model_best_saving(export)
+  }
 }
