@@ -32,7 +32,7 @@ in. A missing value is written as nothing and an empty one as `""`, as in Postgr
 | `-d`, `--delimiter` | One character, or `tab`. Otherwise it's guessed from comma, semicolon, tab and bar |
 | `--no-header` | The first line is a row like the others |
 | `--no-quotes` | A quotation mark is an ordinary character |
-| `--no-pairs` | Only single columns are tried as keys, which is much faster on a very wide file |
+| `--no-pairs` | Only single columns are tried as keys, which is much faster on a very wide file. The output says so |
 | `--max-exceptions N` | Lists dependencies that up to N rows spoil. It never affects the splits |
 
 The exit code is 1 if a file is damaged or can't be read or written, and 2 for a wrong command line.

@@ -20,6 +20,7 @@ pub data Findings {
   constants: Finding,      // for the key of no columns
   singles: List<Finding>,  // one for each column
   pairs: List<Finding>,    // only those that found something
+  has_tried_pairs: Bool,
 }
 
 // Any two rows that have the same values in the key are spelled alike in the column.
@@ -146,6 +147,7 @@ pub fn discover(source: Table, search: Search) -> Findings {
     constants: find_constants(source, search, all_rows),
     singles: [],
     pairs: [],
+    has_tried_pairs: search.tries_pairs,
   }
 
   inquiry = Inquiry { source, search, whole_rows: groups.whole_row_codes(source) }

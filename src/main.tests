@@ -361,5 +361,7 @@ test "without pairs, the report and the summary don't say that no split saves sp
     verdict = "Pairs of columns weren't tried. No split by one column saves any space"
     expect run_command("split prices out --no-pairs").stdout.lines()[0] == verdict
     expect saved("report.txt").lines()[2] == verdict
+    expect run_command("analyze orders.csv --no-pairs").stdout.lines()[2]
+      == "Pairs of columns weren't tried. The best splits by one column save 31 bytes"
   })
 }

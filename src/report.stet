@@ -21,7 +21,7 @@ pub fn describe(document: Document, findings: Findings, plan: Plan) -> Text {
 
   // With fewer than two rows, everything would be constant and unique.
   if source.row_count() < 2 { return out }
-  out += "\n{verdict(plan)}\n"
+  out += "\n{verdict(findings, plan)}\n"
   for lookup in plan.lookups {
     out += "  {key_label(labels, lookup.key)} -> {list_labels(labels, lookup.moved)}\n"
   }
@@ -64,7 +64,7 @@ pub fn summarize(findings: Findings, plan: Plan, pieces: Pieces) -> Text {
 
   size = described.table_files().sum(file => pieces.files[file].size)
   spoiled = findings.all().sum(finding => finding.spoiled.size)
-  var out = "{verdict(plan)}\n\n{unicode.format_table(rows, [:left, :right, :right])}\n"
+  var out = "{verdict(findings, plan)}\n\n{unicode.format_table(rows, [:left, :right, :right])}\n"
   out += "The tables take {counted(size, "byte")}, "
   out += "and the original {described.original.bytes.with_commas()}.\n"
   if spoiled > 0 {
@@ -79,15 +79,21 @@ fn file_row(pieces: Pieces, file: Str, rows: Size, key: [Text], columns: [Text])
   [file, rows.with_commas(), size.with_commas(), key.join(", "), columns.join(", ")]
 }
 
-fn verdict(plan: Plan) -> Text {
-  if plan.lookups.is_empty() and plan.is_best { return "No split saves any space" }
+fn verdict(findings: Findings, plan: Plan) -> Text {
+  (warning, kind) = if findings.has_tried_pairs {
+    ("", "")
+  } else {
+    ("Pairs of columns weren't tried. ", " by one column")
+  }
+
+  if plan.lookups.is_empty() and plan.is_best { return "{warning}No split{kind} saves any space" }
   splits = if plan.is_best {
-    "The best splits"
+    "The best splits{kind}"
   } else {
     "There were too many ways to split this to try them all. The best that were found"
   }
 
-  "{splits} save {counted(plan.saving, "byte")}"
+  "{warning}{splits} save {counted(plan.saving, "byte")}"
 }
 
 fn spoiler_lines(document: Document, labels: [Text], finding: Finding) -> List<Text> {
