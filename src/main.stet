@@ -138,7 +138,9 @@ fn split_file(file: Path, folder: Path, options: Options) {
 // The folder appears whole or not at all, and only if nothing has its name.
 fn save_folder(folder: Path, files: Files, report_text: Str) {
   claim never uses files except [file_trees.save_tree_with, file_trees.TreeWriter.add_file]
-  claim before file_trees.save_tree_with(_, given, _) { not given.replace_target }
+  claim before file_trees.save_tree_with(_, given, _) {
+    not given.replace_target and not given.allow_empty_target
+  }
 
   options = system.TreeOptions { max_total_bytes: Size.largest(), mode: 0o666 }
   file_trees.save_tree_with(folder, options, (edit tree) => {
