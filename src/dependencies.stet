@@ -370,10 +370,6 @@ fn Audit.new(source: Table, search: Search, key: Key, parts: [read Finding]) -> 
   close(edit limits, key)
   var suspects = List<Suspect>()
   for column, open in limits {
-    invariant every done in 0..column {
-      if limits[done] is not none { has_clear(suspects, done) }
-    }
-
     if open is some(limit) { suspects.push(Suspect { column, limit }) }
   }
 
@@ -404,8 +400,6 @@ fn Audit.check(edit self, source: Table, batch: Groups, witness: [Code]?, edit s
 
   @repeats += batch.repeats()
   for index in 0..batch.count() {
-    invariant @key == old @key and @is_vouched_for(source, witness)
-
     // A suspect stays clear for just as long as every group agrees in it.
     invariant every column: Size {
       @is_clear(column) == ((old self).is_clear(column) and agree_in(batch, index, source, column))

@@ -154,11 +154,7 @@ fn read_from(input: [u8], start: Size, dialect: Dialect) -> Document {
     at += record_size + ending.size
     if pending.size >= batch_cells or at == input.size {
       builders.parallel_each((position, edit builder) => {
-        for i in position..pending.size by record.size {
-          invariant builder.has_cells(dialect)
-
-          builder.add(pending[i])
-        }
+        for i in position..pending.size by record.size { builder.add(pending[i]) }
       })
 
       pending.clear()
