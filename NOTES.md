@@ -4,21 +4,40 @@
 - **Are `Munich` and `"Munich"` one value?** In a key they are, as they would be in a database. But a
   column only moves to a smaller file if the rows with one key also quote it alike, or the original
   couldn't be rebuilt byte for byte. A row that differs only in its quotes counts as an exception.
+  So two exports that quote differently, put end to end, may get no split at all, with no hint why.
 - **May a key be missing?** Yes: a missing value is a key like any other, and matches only another
   missing value. SQL's `=` and `PRIMARY KEY` don't allow that, so the description marks such keys.
 - **How many exceptions leave a dependency "otherwise perfect"?** The spec gives no number. We take
   1% of the rows, at least 1 and at most 100, and `--max-exceptions` changes that.
 - **Is a row with too few cells a row with missing values?** We take it for damage, and refuse the
   file. A missing value is an empty cell with no quotes.
+- **Should a spoiled dependency be listed if its key seldom repeats?** We take that for chance. So
+  in 1,000 rows where 90 customers come twice, one misspelled town isn't listed, whatever
+  `--max-exceptions` says. The option could lift that rule, for a longer report.
+- **Should a rare value be blamed for being rare?** If one shop in 200 is `closed`, and one of its
+  ten rows forgets that, we say that `closed` is constant but for the nine right rows. We could
+  list `shop -> closed` too, which blames just the wrong one.
+- **Should the report be capped?** It lists all that it finds, even by chance. A sparse file of
+  20,000 rows and 300 columns (7 MB) gets 51 MB, and ten rows of 400 columns get 450 MB and take
+  1.5 GB of memory. `--no-pairs` avoids that.
+- **Should main.csv always have two columns?** If it's left with one, a missing value is a blank
+  line. `join` reads that as a row, but Python's `csv.DictReader`, for one, skips it without a word.
+  Keeping a second column would prevent that, and save less.
+- **Should schema.json count as space?** It's small unless line endings keep changing. Six million
+  rows (59 MB) that alternate LF and CR LF give 17 MB of tables, and 414 MB of schema.json.
+- **Should `join` detect deliberate changes?** It can't if the checksum in schema.json was changed to
+  match. That would take a signature, or a checksum that's kept elsewhere.
 
 ## Rules that must always hold
 1. Joining the pieces gives me my file back byte for byte: every row, in order, duplicates included.
 2. A dependency with even one exception is never used for a split.
 3. An empty quoted value and a missing value are never taken for each other.
-4. Every dependency that I'm told of is true, none on one or two columns is overlooked, and the rows
-   that are said to spoil one are the fewest that I'd have to mend.
-5. No other choice of splits saves more space, unless I'm told that the search was cut short.
-6. I never get a wrong file from pieces that were damaged or changed.
+4. Every dependency that I'm told of is true, none on one or two columns is overlooked (on one,
+   with `--no-pairs`), and the rows that are said to spoil one are the fewest that I'd have to mend.
+5. No other choice of splits saves more space, unless I'm told that the search was cut short or
+   that pairs weren't tried.
+6. I never get a wrong file from pieces that were damaged or changed, unless their checksum was
+   changed to match.
 7. Nothing of mine is overwritten, and a run that fails leaves no half-written result.
 
 ## Other rules

@@ -38,9 +38,10 @@ in. A missing value is written as nothing and an empty one as `""`, as in Postgr
 The exit code is 1 if a file is damaged or can't be read or written, and 2 for a wrong command line.
 
 The file is held in memory. On four cores, splitting a million rows of 21 columns (190 MB) took
-5 seconds and 650 MB, and a million of 100 columns (360 MB) took 35 seconds and 2 GB. Where there
-are too many ways to split a file to rule them all out, the best that was found is used, and the
-output says so.
+5 seconds and 650 MB, and a million of 100 columns (360 MB) took 35 seconds and 2 GB. Pairs cost
+much more in a very wide file: 2,000 rows of 1,000 columns took 33 seconds and 1 GB, and a tenth of
+a second with `--no-pairs`. Where there are too many ways to split a file to rule them all out, the
+best that was found is used, and the output says so.
 
 ## How sure is it?
 
@@ -51,10 +52,12 @@ check can be skipped. That the checks pass for a sound file is only tested.
 
 **Proved,** for files of any width. These start from the cells that were read, and say nothing of a
 run that crashes. Cutting the file into cells, and putting the results into words, are only tested.
-- Two cells count as one value just if they hold the same text, quoted or not, and both or neither
-  are missing. Only a cell with no bytes at all is missing, so `""` never is.
+- Two cells of a key count as one value just if they hold the same text, quoted or not, and both or
+  neither are missing. Only a cell with no bytes at all is missing, so `""` never is. In the column
+  that the key determines, cells have to match byte for byte, so quotes alone can spoil a dependency.
 - Every dependency that the search finds is true, and it overlooks none on one column or, without
-  `--no-pairs`, on two. It leaves out just those that a part of the key already gives.
+  `--no-pairs`, on two. It leaves out just those that a part of the key already gives. Counting a
+  key's values, and so calling it unique, is only tested.
 - The chosen splits only use dependencies that have no exception, even if the search was cut short.
 - The rows that are picked for a lookup table are the first with each key, and no others.
 - Each row that's blamed for spoiling a dependency differs from one with the same key, and without
@@ -62,6 +65,7 @@ run that crashes. Cutting the file into cells, and putting the results into word
   listed, are only tested.
 - The join gives every row, in order, the lookup row that has its key's values. That step refuses
   just if a key or its column is absent, or a key occurs twice.
+- No two columns get one name, and a heading always names the first column that has it.
 - `analyze` changes no file. The other commands only write by two calls of Stet's library, which
   aren't told to replace anything.
 
@@ -71,6 +75,7 @@ run that crashes. Cutting the file into cells, and putting the results into word
 - No other splits save more than those that are called the best, on generated files of up to nine
   columns. Wherever the limit on steps stops the search, the plan can be joined and saves what it
   says. A file that reaches the real limit gets the warning in the summary and the report.
+- Choosing among the splits keeps to its limit, for generated choices of up to 3,000 columns.
 - The saved tables hold the right cells, and schema.json and the summary are true of them, on
   generated files of up to ten columns.
 - Reading and writing keep every byte. A file of 300,000 rows is also joined again by SQLite.
