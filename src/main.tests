@@ -365,3 +365,96 @@ test "without pairs, the report and the summary don't say that no split saves sp
       == "Pairs of columns weren't tried. The best splits by one column save 31 bytes"
   })
 }
+
+// A file whose rows are numbered from 1 in its first column. `cells` is given that number less one.
+fn numbered_file(header: Str, row_count: Size, cells: fn(Int) -> Text) -> Text {
+  var text = "{header}\n"
+  for row in 0..row_count { text += "{row + 1},{cells(row)}\n" }
+  text
+}
+
+const spoiled_title = "\nDependencies that a few rows spoil, and that no split uses\n"
+
+// The start of the report on a file of three columns, of which only the first determines any.
+fn plain_report(row_count: Str, id: Str) -> Text {
+  "{row_count} rows of 3 columns, separated by ','\n\nNo split saves any space\n\n"
+    + "Unique keys, which determine every other column\n  {id}\n"
+}
+
+test "a misspelling is listed though only 90 customers in 910 come twice" with scenarios {
+  input = numbered_file("order,customer,town", 1000, row => {
+    if row == 999 { "C89,Twon89" } else { "C{row % 910},Town{row % 910 % 300}" }
+  })
+
+  listed = plain_report("1,000", "order") + spoiled_title + """
+      customer -> town, but for 1 row
+        line 1001: C89 -> Twon89, not Town89 as on line 91
+
+    """
+  summary = """
+    No split saves any space
+
+    file       rows   bytes  key  columns
+    main.csv  1,000  16,253       order, customer, town
+
+    The tables take 16,253 bytes, and the original 16,253.
+    A few rows spoil 1 dependency. See report.txt.
+
+    """
+  with_tool(() => {
+    write_file("in", input)
+    expect run_command("analyze in") == CommandResult { stdout: listed }
+    expect run_command("analyze in --max-exceptions 0")
+      == CommandResult { stdout: plain_report("1,000", "order") }
+    expect run_command("split in out") == CommandResult { stdout: summary }
+    expect read_file("out/report.txt") == listed
+    expect run_command("join out") == CommandResult { stdout: input }
+  })
+}
+
+test "five supporting rows list an exception, and four don't" with scenarios {
+  with_tool(() => {
+    support = each(4, 5)
+    write_file("in", numbered_file("id,key,note", 100, row => {
+      key = if row <= support or row == 6 { 0 } else if row is 7 | 8 { 1 } else { row }
+      "K{key},{if row < 6 { `""` } else if row < 60 { "" } else { "a{row % 4}" }}"
+    }))
+
+    listed = spoiled_title + """
+        key -> note, but for 1 row
+          line 8: K0 -> (missing), not "" as on line 2 and 5 more
+
+      """
+    expected = plain_report("100", "id") + if support == 5 { listed } else { "" }
+    expect run_command("analyze in") == CommandResult { stdout: expected }
+  })
+}
+
+test "ten supporting rows list two exceptions, and nine don't" with scenarios {
+  input = numbered_file("id,key,ten,nine,none", 200, row => match row {
+    0..=9 => "K0,a,a,-"
+    10 => "K0,-,-,a"
+    11 | 12 => "K1,b,-,-"
+    13 => "K1,-,b,b"
+    else => "K{row}," + [3, 5, 7].map(n => if row % n < 2 { "-" } else { "v{row % n}" }).join(",")
+  })
+
+  expected = """
+    200 rows of 5 columns, separated by ','
+
+    Pairs of columns weren't tried. No split by one column saves any space
+
+    Unique keys, which determine every other column
+      id
+
+    Dependencies that a few rows spoil, and that no split uses
+      key -> ten, but for 2 rows
+        line 12: K0 -> -, not a as on line 2 and 9 more
+        line 15: K1 -> -, not b as on line 13 and 1 more
+
+    """
+  with_tool(() => {
+    write_file("in", input)
+    expect run_command("analyze in --no-pairs") == CommandResult { stdout: expected }
+  })
+}
