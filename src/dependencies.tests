@@ -1,7 +1,8 @@
 import ./cells { Dialect }
 import ./model
 import ./samples { Cell, Sample }
-import ./wide
+import ./sparse
+import ./wide { Export }
 
 fn discover_in(text: Str, search: Search = Search {}) -> Findings {
   discover(tables.read_table(text, Dialect {}), search)
@@ -56,6 +57,27 @@ test "finds exactly what comparing every two rows does" (sample: Sample) {
   }
 }
 
+fn model_support(rows: [List<Cell>], key: [Size], column: Size) -> Int {
+  var support = 0
+  for at, row in rows {
+    group = rows.filter(other => samples.have_same_key(row, other, key))
+    if row[column] == model_commonest(group, column)
+        and rows[..at].any(
+          other => samples.have_same_key(row, other, key) and other[column] == row[column]
+        )
+        and row[column] != model_commonest(rows, column) {
+      support += 1
+    }
+  }
+
+  support
+}
+
+fn model_commonest(rows: [List<Cell>], column: Size) -> Cell {
+  cells = rows.map(row => row[column])
+  cells.sorted_by(cell => -cells.count(other => other == cell))[0]
+}
+
 fn model_is_spoiled(rows: [List<Cell>], key: [Size], column: Size, max_exceptions: Size) -> Bool {
   exceptions = samples.fewest_exceptions(rows, key, column)
   agreeing = rows.size - samples.distinct_rows(rows, key).size - exceptions
@@ -63,11 +85,14 @@ fn model_is_spoiled(rows: [List<Cell>], key: [Size], column: Size, max_exception
     rows.any(b => samples.have_same_key(a, b, key) and a[column] != b[column])
   })
 
-  not key.has(column)
-    and (key.size < 2 or exceptions == 1 or contested - exceptions >= 2 * exceptions)
-    and 1 <= exceptions <= min(max_exceptions, agreeing)
+  is_borne_out = (key.size < 2 or exceptions == 1 or contested - exceptions >= 2 * exceptions)
+    and exceptions <= agreeing
     and (not key.is_empty() or exceptions <= max(1, rows.size / 100))
     and agreeing * 10 >= rows.size
+
+  not key.has(column)
+    and 1 <= exceptions <= max_exceptions
+    and (is_borne_out or (key.size == 1 and model_support(rows, key, column) >= 5 * exceptions))
     and not model_parts(key).any(part => model_is_spoiled(rows, part, column, max_exceptions))
 }
 
@@ -90,9 +115,7 @@ test "a column that a pair determines doesn't vouch for one that's unrelated to 
   expect discover_in(text).fixed_by([0, 1]) == [2]
 }
 
-test "in a wide file, the shortcuts change nothing" (seed: u64, limit: FewExceptions?) {
-  set_time_limit(120s)
-  export = wide.generate(seed, 16)
+fn check_findings(export: Export, limit: FewExceptions?) {
   max_exceptions = limit.map(few => Size(few))
   expected = model.study(export, max_exceptions)
     .map(facts => Finding {
@@ -105,6 +128,17 @@ test "in a wide file, the shortcuts change nothing" (seed: u64, limit: FewExcept
   expect discover_in(export.text(), Search { max_exceptions }).all() == expected
   expect discover_in(export.text(), Search { max_exceptions, tries_pairs: false }).all()
     == expected.filter(finding => finding.key.size < 2)
+}
+
+test "in a wide file, the shortcuts change nothing" (seed: u64, limit: FewExceptions?) {
+  set_time_limit(120s)
+  check_findings(wide.generate(seed, 16), limit)
+}
+
+test "with few rows to go by, it lists just what the model does" {
+  set_time_limit(120s)
+  limit: FewExceptions? = each(none, 2)
+  for seed in 0..300 { check_findings(sparse.generate(u64(seed)), limit) }
 }
 
 test "the wide files have chains, duplicates, and pairs that hold or almost do" {

@@ -1,6 +1,6 @@
 // What NOTES.md says should be found in a wide file. It tries every key on every column, with no
 // shortcuts, and shares no code with the program.
-import ./wide { Export }
+import ./wide { Cell, Export }
 
 pub data Exception { row: Int, usual_row: Int, usual_count: Int }
 
@@ -37,6 +37,24 @@ pub fn exceptions(export: Export, group: [Int], column: Size) -> List<Exception>
     .map(row => Exception { row, usual_row, usual_count })
 }
 
+pub fn supporting_rows(export: Export, key_groups: [List<Int>], column: Size) -> Int {
+  cells = export.rows.map(row => row[column])
+  var counts = Map<Cell, Int>(), commonest = cells[0]
+  for cell in cells { counts.increment(cell) }
+  for cell in cells {
+    if counts[cell] > counts[commonest] { commonest = cell }
+  }
+
+  key_groups.sum(group => {
+    wrong = exceptions(export, group, column).map(exception => exception.row)
+    group.count(row => {
+      not wrong.has(row)
+        and group.any(earlier => earlier < row and cells[earlier] == cells[row])
+        and cells[row] != commonest
+    })
+  })
+}
+
 // The key of no columns comes first, then the single columns, and then the pairs.
 pub fn study(export: Export, max_exceptions: Size? = none) -> List<KeyFacts> {
   var keys: List<List<Size>> = [[]], known = List<KeyFacts>()
@@ -60,8 +78,11 @@ pub fn study(export: Export, max_exceptions: Size? = none) -> List<KeyFacts> {
       if counts.sum() == 0 {
         facts.determined.push(column)
         if not parts.any(part => part.determined.has(column)) { facts.fixed.push(column) }
-      } else if is_worth_listing(facts, counts, max_exceptions) {
-        if not parts.any(part => part.spoiled.has(column)) { facts.spoiled.push(column) }
+      } else if counts.sum() <= (max_exceptions else (export.rows.size / 100).clamp(1, 100)) {
+        is_supported =
+          key.size == 1 and supporting_rows(export, facts.groups, column) >= 5 * counts.sum()
+        is_new = not parts.any(part => part.spoiled.has(column))
+        if is_new and (is_supported or is_borne_out(facts, counts)) { facts.spoiled.push(column) }
       }
     }
 
@@ -72,7 +93,7 @@ pub fn study(export: Export, max_exceptions: Size? = none) -> List<KeyFacts> {
 }
 
 // `counts` has the number of exceptions in each group.
-fn is_worth_listing(facts: KeyFacts, counts: [Int], max_exceptions: Size?) -> Bool {
+fn is_borne_out(facts: KeyFacts, counts: [Int]) -> Bool {
   row_count = facts.groups.sum(group => group.size)
   wrong = counts.sum()
   agreeing = row_count - facts.groups.size - wrong
@@ -81,8 +102,7 @@ fn is_worth_listing(facts: KeyFacts, counts: [Int], max_exceptions: Size?) -> Bo
     if counts[index] > 0 { outvoting += group.size - counts[index] }
   }
 
-  wrong <= (max_exceptions else (row_count / 100).clamp(1, 100))
-    and (not facts.key.is_empty() or wrong == 1 or 100 * wrong <= row_count)
+  (not facts.key.is_empty() or wrong == 1 or 100 * wrong <= row_count)
     and (facts.key.size < 2 or wrong == 1 or outvoting >= 2 * wrong)
     and agreeing >= wrong
     and 10 * agreeing >= row_count

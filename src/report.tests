@@ -2,6 +2,7 @@ import ./cells { Dialect }
 import ./dependencies { Search }
 import ./model { KeyFacts }
 import ./planner { Lookup }
+import ./sparse
 import ./split
 import ./tables
 import ./wide { Export }
@@ -48,7 +49,7 @@ fn model_spoilers(export: Export, facts: KeyFacts, column: Size) -> List<Text> {
 
     line += "{model_cell(export, odd.row, column)}, not {model_cell(export, odd.usual_row, column)}"
     line += " as on line {lines[odd.usual_row]}"
-    if odd.usual_count > 1 { line += " and {odd.usual_count - 1} more" }
+    if odd.usual_count > 1 { line += " and {(odd.usual_count - 1).with_commas()} more" }
     out.push(line)
   }
 
@@ -91,6 +92,40 @@ test "the report says just what the model finds" (seed: u64, max_exceptions: u8?
     == "{export.rows.size} rows of {export.width()} columns, separated by ','\n"
       + "\nThe best splits save 1,234 bytes\n  (c1, c4) -> c0, c5\n  c5 -> c2\n"
       + model_findings(export, limit)
+}
+
+// Checks that the report has each dependency with enough support, and returns how many there are.
+fn check_supported(export: Export, limit: Size?) -> Int {
+  plan = Plan { lookups: [], saving: 0, is_best: true }
+  report = report_on(export.text(), plan, Search { max_exceptions: limit })
+  var supported = 0
+  for key in export.columns() {
+    key_groups = model.groups(export, [key])
+    facts = KeyFacts { key: [key], groups: key_groups, determined: [], fixed: [], spoiled: [] }
+    for column in export.columns().filter(column => column != key) {
+      if report.contains("  {wide.heading(column)} is constant, but") { continue }
+      wrong = key_groups.sum(group => model.exceptions(export, group, column).size)
+      if 1 <= wrong <= (limit else max(1, export.rows.size / 100))
+          and model.supporting_rows(export, key_groups, column) >= 5 * wrong {
+        lines = model_spoilers(export, facts, column)
+        expect report.contains(lines.map(line => "  {line}\n").join(""))
+        supported += 1
+      }
+    }
+  }
+
+  supported
+}
+
+test "whatever has five supporting rows for each exception is in the report, with those rows" {
+  set_time_limit(120s)
+  limit: Size? = each(none, 2, 50)
+  var supported = 0
+  for seed in 0..200 {
+    supported += check_supported(sparse.generate(u64(seed)), limit)
+  }
+
+  expect supported >= 100
 }
 
 test "a heading or a cell can't put an escape sequence or a line of its own in the report" {

@@ -95,6 +95,6 @@ fn quote(edit rng: random.Rng, values: [Int]) -> List<Cell> {
   }))
 }
 
-fn cell_for(value: Int, likes_quotes: Bool) -> Cell {
+pub fn cell_for(value: Int, likes_quotes: Bool) -> Cell {
   Cell { value, is_quoted: value == 1 or value == 2 or (likes_quotes and value != 0) }
 }
