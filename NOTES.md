@@ -11,9 +11,6 @@
   1% of the rows, at least 1 and at most 100, and `--max-exceptions` changes that.
 - **Is a row with too few cells a row with missing values?** We take it for damage, and refuse the
   file. A missing value is an empty cell with no quotes.
-- **Should a spoiled dependency be listed if its key seldom repeats?** We take that for chance. So
-  in 1,000 rows where 90 customers come twice, one misspelled town isn't listed, whatever
-  `--max-exceptions` says. The option could lift that rule, for a longer report.
 - **Should a rare value be blamed for being rare?** If one shop in 200 is `closed`, and one of its
   ten rows forgets that, we say that `closed` is constant but for the nine right rows. We could
   list `shop -> closed` too, which blames just the wrong one.
@@ -49,9 +46,13 @@
 - A pair is only listed with the columns that neither of its own determines, and a constant column
   isn't listed under any key. A file of fewer than two rows has nothing listed.
 - Among the rows with one key, the commonest spelling counts as right, and the earliest wins a tie.
-- A spoiled dependency is listed only if the rows that repeat a key and agree, duplicates included,
+- A spoiled dependency is listed if the rows that repeat a key and agree, duplicates included,
   are at least a tenth of the file and no fewer than the exceptions. If several rows spoil a pair,
   the other rows with their keys also have to outnumber them two to one.
+- One whose key is a single column is also listed if five rows *support* it for each exception. Such
+  a row isn't an exception, has the key and the spelling of an earlier row (duplicates count), and
+  doesn't have the whole column's commonest spelling. The earliest wins a tie for that too, and a
+  missing value and `""` are two spellings.
 - A column isn't listed as spoiled under a key if it already is under a part of that key, or as
   almost constant. Almost constant allows 1% of the rows, or one row, however high the option is.
 - Lines may end in LF, CR LF or CR, in any mix. The pieces use LF, and schema.json keeps the rest.

@@ -150,7 +150,13 @@ pub fn discover(source: Table, search: Search) -> Findings {
     has_tried_pairs: search.tries_pairs,
   }
 
-  inquiry = Inquiry { source, search, whole_rows: groups.whole_row_codes(source) }
+  inquiry = Inquiry {
+    source,
+    search,
+    whole_rows: groups.whole_row_codes(source),
+    commonest: parallel.map(source.columns, spoilers.commonest_code),
+  }
+
   findings.singles = inquiry.find_singles(findings, all_rows)
   if search.tries_pairs { findings.pairs = inquiry.find_pairs(findings) }
   findings
@@ -168,11 +174,11 @@ fn find_constants(source: Table, search: Search, all_rows: Groups) -> Finding {
     agreement_is_dependency(all_rows, source, [], column)
   }
 
-  audit.finish(source)
+  audit.finish(source, _ => false)
 }
 
-// What's the same for every key.
-type Inquiry { source: read Table, search: Search, whole_rows: List<Code> }
+// What's the same for every key. `commonest` has each column's commonest code.
+type Inquiry { source: read Table, search: Search, whole_rows: List<Code>, commonest: List<Code?> }
   claim @source.is_numbered() and every column: Size { vouches(@whole_rows, @source, column) }
 
 fn Inquiry.find_singles(self, findings: Findings, all_rows: Groups) -> List<Finding> {
@@ -188,8 +194,20 @@ fn Inquiry.examine_single(self, findings: Findings, all_rows: Groups, column: Si
   proved require column < @source.columns.size
   claim result.key == [column] and result.is_exact(@source)
 
+  var audit = Audit(@source, @search, [column], findings.parts_of([column]))
   var sorter = Sorter(@source)
-  @examine(findings, [column], all_rows, column, edit sorter)
+  key_groups = sorter.refine(all_rows, @source.columns[column].value_codes())
+  audit.check(@source, key_groups, @whole_rows, edit sorter)
+  prove every other: Size {
+    agree_in(key_groups, key_groups.size(), @source, other) == determines(@source, [column], other)
+  } by {
+    agreement_is_dependency(key_groups, @source, [column], other)
+  }
+
+  audit.finish(@source, suspect => {
+    codes = @source.columns[suspect.column].codes
+    spoilers.is_supported(key_groups, codes, @commonest[suspect.column], suspect.tally.exceptions)
+  })
 }
 
 fn Inquiry.find_pairs(self, findings: Findings) -> List<Finding> {
@@ -254,16 +272,16 @@ fn Inquiry.examine_pairs(self, findings: Findings, lead: Size) -> List<Finding> 
     }
 
     key: Key = [min(lead, other), max(lead, other)]
-    finding = @examine(findings, key, lead_groups, other, edit sorter)
+    finding = @examine_pair(findings, key, lead_groups, other, edit sorter)
     if finding.fixed.size + finding.spoiled.size > 0 { found.push(finding) }
   }
 
   found
 }
 
-// Examines the key whose groups are those of `coarse`, split by the column `last`. It makes them as
-// it goes, since most keys are ruled out by their first few.
-fn Inquiry.examine(
+// Examines the pair whose groups are those of `coarse`, split by the column `last`. It makes them
+// as it goes, since most pairs are ruled out by their first few.
+fn Inquiry.examine_pair(
   self,
   findings: Findings,
   key: Key,
@@ -271,10 +289,8 @@ fn Inquiry.examine(
   last: Size,
   edit sorter: Sorter,
 ) -> Finding {
-  proved require findings.are_exact(@source) and 1 <= key.size <= 2
-  proved require key.size == 1 or findings.singles.size == @source.columns.size
-  proved require every part in key { part < @source.columns.size }
-  proved require splits_into(coarse, @source, last, key)
+  proved require findings.are_exact(@source) and findings.singles.size == @source.columns.size
+  proved require is_pair(@source, key) and splits_into(coarse, @source, last, key)
   claim result.key == key and result.is_exact(@source)
 
   var audit = Audit(@source, @search, key, findings.parts_of(key)), batch = Groups.empty()
@@ -311,7 +327,7 @@ fn Inquiry.examine(
       == (findings.is_open(@source, key, column) and determines(@source, key, column))
   }
 
-  audit.finish(@source)
+  audit.finish(@source, _ => false)
 }
 
 // Returns the codes of a *witness*: rows that agree in it agree in every suspect. Many pairs of a
@@ -433,7 +449,8 @@ fn Audit.check(edit self, source: Table, batch: Groups, witness: [Code]?, edit s
   }
 }
 
-fn Audit.finish(take self, source: Table) -> Finding {
+// `is_supported` can give a second reason to list a spoiled column, for a key of one column.
+fn Audit.finish(take self, source: Table, is_supported: fn(Suspect) -> Bool) -> Finding {
   claim result.key == old @key
   claim every column: Size { result.fixed.has(column) == (old self).is_clear(column) }
 
@@ -441,7 +458,8 @@ fn Audit.finish(take self, source: Table) -> Finding {
   for suspect in @suspects {
     if suspect.tally.exceptions == 0 {
       finding.fixed.push(suspect.column)
-    } else if suspect.tally.is_convincing(finding.key.size, @repeats, source.row_count()) {
+    } else if suspect.tally.is_convincing(finding.key.size, @repeats, source.row_count())
+        or is_supported(suspect) {
       finding.spoiled.push(suspect.column)
     }
   }

@@ -1,5 +1,6 @@
 // Generated files in which only a few rows say anything about a dependency: the key seldom repeats,
-// or the other column seldom varies. Many have just enough support to be listed, or just too little.
+// or the other column seldom varies. Many have just enough support to be listed, or just too
+// little.
 import random
 import ./wide { Cell, Export, cell_for }
 

@@ -1,8 +1,11 @@
 // Dependencies that only a few rows spoil: which ones are worth listing, and which rows those are.
 // Among the rows that share a key, the commonest spelling is taken to be right, and the earliest
-// wins a tie. Every other row is an *exception*.
+// wins a tie. Every other row is an *exception*. A row that's right *supports* the dependency if
+// an earlier one has its key and its spelling, and that isn't the commonest in the whole column.
 import ./groups { Groups, spelled_alike }
-import ./tables { Code, Row, Table }
+import ./tables { Code, Column, Row, Table }
+
+const support_per_exception = 5
 
 fn one_percent(row_count: Size) -> Size { max(1, row_count / 100) }
 
@@ -26,6 +29,39 @@ pub fn Tally.is_convincing(self, key_size: Size, repeats: Size, row_count: Size)
   if key_size == 2 and @exceptions > 1 and @contested < 3 * @exceptions { return false }
   agreeing = repeats - @exceptions
   agreeing >= @exceptions and agreeing * 10 >= row_count
+}
+
+// Whether enough rows support a dependency on one column, given the groups of its key. That gets it
+// listed even if its tally isn't convincing.
+pub fn is_supported(key_groups: Groups, codes: [Code], commonest: Code?, exceptions: Size) -> Bool {
+  var support = 0
+  for index in 0..key_groups.count() {
+    rows = key_groups.get(index)
+    (usual_row, usual_count) = if groups.agree(rows, codes) {
+      (rows[0], rows.size)
+    } else {
+      find_usual(rows, codes)
+    }
+
+    if codes[usual_row] != commonest { support += usual_count - 1 }
+    if support >= support_per_exception * exceptions { return true }
+  }
+
+  false
+}
+
+// Returns the code that the most rows have, and the earliest in a tie, or none if there are no
+// rows.
+pub fn commonest_code(column: Column) -> Code? {
+  counts = count_each(column.codes, column.spellings.size)
+  column.codes.min_by(code => -counts[code])
+}
+
+// Returns how many rows have each code.
+fn count_each(codes: [Code], code_count: Size) -> List<Int> {
+  var counts = List.filled(code_count, 0)
+  for code in codes { counts[code] += 1 }
+  counts
 }
 
 // `usual_row` is the first row that has the same key and the commonest spelling, and `usual_count`

@@ -43,3 +43,10 @@ test "the listed rows are the fewest that leave a perfect dependency" (sample: S
     }
   }
 }
+
+test "of two spellings that are equally common, the earlier is the commonest" {
+  source = tables.read_table("a,b\nx,x\n\"\",\n,\"\"\n,\"\"\n\"\",\n", Dialect {})
+  expect source.columns.map(
+    column => commonest_code(column).map(code => column.spellings[code].size)
+  ) == [2, 0]
+}
