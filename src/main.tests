@@ -458,3 +458,31 @@ test "ten supporting rows list two exceptions, and nine don't" with scenarios {
     expect run_command("analyze in --no-pairs") == CommandResult { stdout: expected }
   })
 }
+
+test "the one wrong row of a closed shop is listed, though few shops are closed" with scenarios {
+  input = numbered_file("sale,shop,closed", 2000, row => {
+    "S{row / 10},{if row / 10 == 7 and row != 75 { "yes" } else { "no" }}"
+  })
+
+  listed = """
+      closed is constant, but for 9 rows
+        line 72: yes, not no as on line 2 and 1,990 more
+        line 73: yes, not no as on line 2 and 1,990 more
+        line 74: yes, not no as on line 2 and 1,990 more
+        line 75: yes, not no as on line 2 and 1,990 more
+        line 76: yes, not no as on line 2 and 1,990 more
+        line 78: yes, not no as on line 2 and 1,990 more
+        line 79: yes, not no as on line 2 and 1,990 more
+        line 80: yes, not no as on line 2 and 1,990 more
+        line 81: yes, not no as on line 2 and 1,990 more
+      shop -> closed, but for 1 row
+        line 77: S7 -> no, not yes as on line 72 and 8 more
+
+    """
+  with_tool(() => {
+    write_file("in", input)
+    expect run_command("analyze in")
+      == CommandResult { stdout: plain_report("2,000", "sale") + spoiled_title + listed }
+    expect run_command("split in out").stdout.contains("A few rows spoil 2 dependencies.")
+  })
+}
