@@ -89,11 +89,11 @@ fn model_is_spoiled(rows: [List<Cell>], key: [Size], column: Size, max_exception
     and exceptions <= agreeing
     and (not key.is_empty() or exceptions <= max(1, rows.size / 100))
     and agreeing * 10 >= rows.size
+    and not model_parts(key).any(part => model_is_spoiled(rows, part, column, max_exceptions))
 
   not key.has(column)
     and 1 <= exceptions <= max_exceptions
     and (is_borne_out or (key.size == 1 and model_support(rows, key, column) >= 5 * exceptions))
-    and not model_parts(key).any(part => model_is_spoiled(rows, part, column, max_exceptions))
 }
 
 type FewExceptions = Int where 0 <= it <= 4
@@ -139,6 +139,27 @@ test "with few rows to go by, it lists just what the model does" {
   set_time_limit(120s)
   limit: FewExceptions? = each(none, 2)
   for seed in 0..300 { check_findings(sparse.generate(u64(seed)), limit) }
+}
+
+test "the sparse files have just enough support, and just too little, with and without rare values" {
+  set_time_limit(120s)
+  var counts = Map<(Bool, Int), Int>()
+  for seed in 0..300 {
+    export = sparse.generate(u64(seed))
+    known = model.study(export)
+    for facts in known.filter(facts => facts.key.size == 1) {
+      for column in export.columns() {
+        wrong = facts.groups.sum(group => model.exceptions(export, group, column).size)
+        if column == facts.key[0] or wrong == 0 or wrong > 2 { continue }
+        spare = model.supporting_rows(export, facts.groups, column) - 5 * wrong
+        counts.increment((known[0].spoiled.has(column), spare))
+      }
+    }
+  }
+
+  for is_almost_constant in [false, true] {
+    for spare in [-1, 0] { expect (counts.get((is_almost_constant, spare)) else 0) >= 5 }
+  }
 }
 
 test "the wide files have chains, duplicates, and pairs that hold or almost do" {

@@ -82,7 +82,7 @@ pub fn study(export: Export, max_exceptions: Size? = none) -> List<KeyFacts> {
         is_supported =
           key.size == 1 and supporting_rows(export, facts.groups, column) >= 5 * counts.sum()
         is_new = not parts.any(part => part.spoiled.has(column))
-        if is_new and (is_supported or is_borne_out(facts, counts)) { facts.spoiled.push(column) }
+        if is_supported or (is_new and is_borne_out(facts, counts)) { facts.spoiled.push(column) }
       }
     }
 

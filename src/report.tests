@@ -103,7 +103,6 @@ fn check_supported(export: Export, limit: Size?) -> Int {
     key_groups = model.groups(export, [key])
     facts = KeyFacts { key: [key], groups: key_groups, determined: [], fixed: [], spoiled: [] }
     for column in export.columns().filter(column => column != key) {
-      if report.contains("  {wide.heading(column)} is constant, but") { continue }
       wrong = key_groups.sum(group => model.exceptions(export, group, column).size)
       if 1 <= wrong <= (limit else max(1, export.rows.size / 100))
           and model.supporting_rows(export, key_groups, column) >= 5 * wrong {
