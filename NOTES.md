@@ -11,9 +11,6 @@
   1% of the rows, at least 1 and at most 100, and `--max-exceptions` changes that.
 - **Is a row with too few cells a row with missing values?** We take it for damage, and refuse the
   file. A missing value is an empty cell with no quotes.
-- **Should a rare value be blamed for being rare?** If one shop in 200 is `closed`, and one of its
-  ten rows forgets that, we say that `closed` is constant but for the nine right rows. We could
-  list `shop -> closed` too, which blames just the wrong one.
 - **Should the report be capped?** It lists all that it finds, even by chance. A sparse file of
   20,000 rows and 300 columns (7 MB) gets 51 MB, and ten rows of 400 columns get 450 MB and take
   1.5 GB of memory. `--no-pairs` avoids that.
@@ -53,8 +50,9 @@
   a row isn't an exception, has the key and the spelling of an earlier row (duplicates count), and
   doesn't have the whole column's commonest spelling. The earliest wins a tie for that too, and a
   missing value and `""` are two spellings.
-- A column isn't listed as spoiled under a key if it already is under a part of that key, or as
-  almost constant. Almost constant allows 1% of the rows, or one row, however high the option is.
+- A column isn't listed as spoiled under a pair if it already is under one of the two, or as almost
+  constant. An almost constant column is listed under a single one only if it has that support.
+  Almost constant allows 1% of the rows, or one row, however high the option is.
 - Lines may end in LF, CR LF or CR, in any mix. The pieces use LF, and schema.json keeps the rest.
   Each of the three counts in a line number, even inside quotes.
 - A blank line isn't a row, except in a file of one column, where it's a missing value. Blank lines

@@ -150,13 +150,13 @@ pub fn discover(source: Table, search: Search) -> Findings {
     has_tried_pairs: search.tries_pairs,
   }
 
-  inquiry = Inquiry {
-    source,
-    search,
-    whole_rows: groups.whole_row_codes(source),
-    commonest: parallel.map(source.columns, spoilers.commonest_code),
-  }
+  commonest = parallel.map(source.columns, spoilers.commonest_code)
+  rare_rows = Map.of_pairs(parallel.map(findings.constants.spoiled, column => {
+    (column, spoilers.rare_rows(source.columns[column].codes, commonest[column]))
+  }))
 
+  whole_rows = groups.whole_row_codes(source)
+  inquiry = Inquiry { source, search, whole_rows, commonest, rare_rows }
   findings.singles = inquiry.find_singles(findings, all_rows)
   if search.tries_pairs { findings.pairs = inquiry.find_pairs(findings) }
   findings
@@ -166,7 +166,7 @@ fn find_constants(source: Table, search: Search, all_rows: Groups) -> Finding {
   proved require all_rows.are_for(source, [])
   claim result.key == [] and result.is_exact(source)
 
-  var audit = Audit(source, search, [], []), sorter = Sorter(source)
+  var audit = Audit(source, search, [], [], _ => 0), sorter = Sorter(source)
   audit.check(source, all_rows, none, edit sorter)
   prove every column: Size {
     agree_in(all_rows, all_rows.size(), source, column) == determines(source, [], column)
@@ -174,11 +174,17 @@ fn find_constants(source: Table, search: Search, all_rows: Groups) -> Finding {
     agreement_is_dependency(all_rows, source, [], column)
   }
 
-  audit.finish(source, _ => false)
+  audit.finish(suspect => audit.is_convinced(source, suspect))
 }
 
-// What's the same for every key. `commonest` has each column's commonest code.
-type Inquiry { source: read Table, search: Search, whole_rows: List<Code>, commonest: List<Code?> }
+// What's the same for every key.
+type Inquiry {
+  source: read Table,
+  search: Search,
+  whole_rows: List<Code>,
+  commonest: List<Code?>,           // for each column
+  rare_rows: Map<Size, List<Row>>,  // for each column that's almost constant
+}
   claim @source.is_numbered() and every column: Size { vouches(@whole_rows, @source, column) }
 
 fn Inquiry.find_singles(self, findings: Findings, all_rows: Groups) -> List<Finding> {
@@ -194,9 +200,17 @@ fn Inquiry.examine_single(self, findings: Findings, all_rows: Groups, column: Si
   proved require column < @source.columns.size
   claim result.key == [column] and result.is_exact(@source)
 
-  var audit = Audit(@source, @search, [column], findings.parts_of([column]))
+  key_codes = @source.columns[column].value_codes()
+  key_counts = spoilers.count_each(key_codes, @source.columns[column].spellings.size)
   var sorter = Sorter(@source)
-  key_groups = sorter.refine(all_rows, @source.columns[column].value_codes())
+
+  // An almost constant column stays within the usual limit under every key, so without a lower one,
+  // each would be read to its end each time.
+  var audit = Audit(@source, @search, [column], findings.parts_of([column]), other => {
+    spoilers.supportable_exceptions(@rare_rows[other], key_codes, key_counts, edit sorter)
+  })
+
+  key_groups = sorter.refine(all_rows, key_codes)
   audit.check(@source, key_groups, @whole_rows, edit sorter)
   prove every other: Size {
     agree_in(key_groups, key_groups.size(), @source, other) == determines(@source, [column], other)
@@ -204,7 +218,9 @@ fn Inquiry.examine_single(self, findings: Findings, all_rows: Groups, column: Si
     agreement_is_dependency(key_groups, @source, [column], other)
   }
 
-  audit.finish(@source, suspect => {
+  audit.finish(suspect => {
+    // Any key would be convincing for an almost constant column, so there only support counts.
+    if not @rare_rows.has(suspect.column) and audit.is_convinced(@source, suspect) { return true }
     codes = @source.columns[suspect.column].codes
     spoilers.is_supported(key_groups, codes, @commonest[suspect.column], suspect.tally.exceptions)
   })
@@ -293,7 +309,7 @@ fn Inquiry.examine_pair(
   proved require is_pair(@source, key) and splits_into(coarse, @source, last, key)
   claim result.key == key and result.is_exact(@source)
 
-  var audit = Audit(@source, @search, key, findings.parts_of(key)), batch = Groups.empty()
+  var audit = Audit(@source, @search, key, findings.parts_of(key), _ => 0), batch = Groups.empty()
   var witness: [Code]? = none, next_review = 0
   for index in 0..coarse.count() {
     invariant audit.key == key and audit.is_vouched_for(@source, witness)
@@ -327,7 +343,7 @@ fn Inquiry.examine_pair(
       == (findings.is_open(@source, key, column) and determines(@source, key, column))
   }
 
-  audit.finish(@source, _ => false)
+  audit.finish(suspect => audit.is_convinced(@source, suspect))
 }
 
 // Returns the codes of a *witness*: rows that agree in it agree in every suspect. Many pairs of a
@@ -360,7 +376,14 @@ type Suspect { column: Size, limit: Size, tally: Tally = Tally {} }
 // The check of one key, as far as it has got.
 type Audit { key: Key, repeats: Size = 0, suspects: List<Suspect> }
 
-fn Audit.new(source: Table, search: Search, key: Key, parts: [read Finding]) -> Audit {
+// `relisting_limit` gives the most exceptions for a column that's listed as spoiled under a part.
+fn Audit.new(
+  source: Table,
+  search: Search,
+  key: Key,
+  parts: [read Finding],
+  relisting_limit: fn(Size) -> Size,
+) -> Audit {
   claim result.key == key
   claim every column: Size {
     result.is_clear(column)
@@ -372,7 +395,7 @@ fn Audit.new(source: Table, search: Search, key: Key, parts: [read Finding]) -> 
   usual_limit = spoilers.exception_limit(search.max_exceptions, source.row_count(), key.size)
   var limits = List<Size?>.filled(source.columns.size, usual_limit)
   for part in parts {
-    for column in part.spoiled { limits[column] = 0 }
+    for column in part.spoiled { limits[column] = min(usual_limit, relisting_limit(column)) }
   }
 
   for at, part in parts {
@@ -449,17 +472,20 @@ fn Audit.check(edit self, source: Table, batch: Groups, witness: [Code]?, edit s
   }
 }
 
-// `is_supported` can give a second reason to list a spoiled column, for a key of one column.
-fn Audit.finish(take self, source: Table, is_supported: fn(Suspect) -> Bool) -> Finding {
-  claim result.key == old @key
-  claim every column: Size { result.fixed.has(column) == (old self).is_clear(column) }
+fn Audit.is_convinced(self, source: Table, suspect: Suspect) -> Bool {
+  suspect.tally.is_convincing(@key.size, @repeats, source.row_count())
+}
 
-  var finding = Finding { key: take @key, repeats: @repeats, fixed: [], spoiled: [] }
+// `is_listed` is asked about each suspect that has exceptions.
+fn Audit.finish(self, is_listed: fn(Suspect) -> Bool) -> Finding {
+  claim result.key == @key
+  claim every column: Size { result.fixed.has(column) == @is_clear(column) }
+
+  var finding = Finding { key: @key, repeats: @repeats, fixed: [], spoiled: [] }
   for suspect in @suspects {
     if suspect.tally.exceptions == 0 {
       finding.fixed.push(suspect.column)
-    } else if suspect.tally.is_convincing(finding.key.size, @repeats, source.row_count())
-        or is_supported(suspect) {
+    } else if is_listed(suspect) {
       finding.spoiled.push(suspect.column)
     }
   }

@@ -2,7 +2,7 @@
 // Among the rows that share a key, the commonest spelling is taken to be right, and the earliest
 // wins a tie. Every other row is an *exception*. A row that's right *supports* the dependency if
 // an earlier one has its key and its spelling, and that isn't the commonest in the whole column.
-import ./groups { Groups, spelled_alike }
+import ./groups { Groups, Sorter, spelled_alike }
 import ./tables { Code, Column, Row, Table }
 
 const support_per_exception = 5
@@ -13,7 +13,7 @@ fn one_percent(row_count: Size) -> Size { max(1, row_count / 100) }
 pub fn exception_limit(wanted: Size?, row_count: Size, key_size: Size) -> Size {
   limit = wanted else min(one_percent(row_count), 100)
 
-  // Calling a column almost constant hides what almost determines it, so that takes more.
+  // Calling a column almost constant hides much of what almost determines it, so that takes more.
   if key_size == 0 { min(limit, one_percent(row_count)) } else { limit }
 }
 
@@ -50,6 +50,36 @@ pub fn is_supported(key_groups: Groups, codes: [Code], commonest: Code?, excepti
   false
 }
 
+// No more exceptions than this can have enough support. It only looks at the column's *rare* rows,
+// which don't have its commonest spelling, so it's quick if the column is almost constant.
+// `key_counts` has how many rows of the file have each of `key_codes`.
+pub fn supportable_exceptions(
+  rare: [Row],
+  key_codes: [Code],
+  key_counts: [Int],
+  edit sorter: Sorter,
+) -> Size {
+  var by_key = Groups.empty(), most_support = 0
+  sorter.split(rare, key_codes, edit by_key)
+  for index in 0..by_key.count() {
+    rows = by_key.get(index)
+
+    // Where rare rows are in the minority, they're exceptions.
+    if 2 * rows.size >= key_counts[key_codes[rows[0]]] { most_support += rows.size - 1 }
+  }
+
+  most_support / support_per_exception
+}
+
+pub fn rare_rows(codes: [Code], commonest: Code?) -> List<Row> {
+  var rows = List<Row>()
+  for row, code in codes {
+    if code != commonest { rows.push(Row(row)) }
+  }
+
+  rows
+}
+
 // Returns the code that the most rows have, and the earliest in a tie, or none if there are no
 // rows.
 pub fn commonest_code(column: Column) -> Code? {
@@ -58,7 +88,7 @@ pub fn commonest_code(column: Column) -> Code? {
 }
 
 // Returns how many rows have each code.
-fn count_each(codes: [Code], code_count: Size) -> List<Int> {
+pub fn count_each(codes: [Code], code_count: Size) -> List<Int> {
   var counts = List.filled(code_count, 0)
   for code in codes { counts[code] += 1 }
   counts
