@@ -158,6 +158,11 @@ fn find_usual(rows: [Row], codes: [Code]) -> (Row, Size) {
   claim rows.has(result.0) and result.1 == count_alike(rows, codes, codes.get(result.0))
   claim every row in rows { count_alike(rows, codes, codes.get(row)) <= result.1 }
 
+  // A group may be most of the file, and then its first row is nearly always in the majority.
+  first_code = codes[rows[0]]
+  first_count = rows.count(row => codes[row] == first_code)
+  if 2 * first_count >= rows.size { return (rows[0], first_count) }
+
   var counts = Map<Code, Int>()
   for at, row in rows {
     invariant every done in rows[..at] { done < codes.size and counts.has(codes[done]) }

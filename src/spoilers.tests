@@ -50,3 +50,10 @@ test "of two spellings that are equally common, the earlier is the commonest" {
     column => commonest_code(column).map(code => column.spellings[code].size)
   ) == [2, 0]
 }
+
+test "the usual row is found whether or not the first one has a majority" {
+  rows: List<Row> = [0, 1, 2, 3]
+  expect find_usual(rows, [7, 8, 8, 7]) == (0, 2)
+  expect find_usual(rows, [7, 8, 8, 9]) == (1, 2)
+  expect find_usual(rows + [4], [7, 8, 8, 7, 8]) == (1, 3)
+}
