@@ -166,7 +166,7 @@ fn find_constants(source: Table, search: Search, all_rows: Groups) -> Finding {
   proved require all_rows.are_for(source, [])
   claim result.key == [] and result.is_exact(source)
 
-  var audit = Audit(source, search, [], [], _ => 0), sorter = Sorter(source)
+  var audit = Audit(source, search, [], [], _ => false), sorter = Sorter(source)
   audit.check(source, all_rows, none, edit sorter)
   prove every column: Size {
     agree_in(all_rows, all_rows.size(), source, column) == determines(source, [], column)
@@ -204,10 +204,11 @@ fn Inquiry.examine_single(self, findings: Findings, all_rows: Groups, column: Si
   key_counts = spoilers.count_each(key_codes, @source.columns[column].spellings.size)
   var sorter = Sorter(@source)
 
-  // An almost constant column stays within the usual limit under every key, so without a lower one,
-  // each would be read to its end each time.
+  // An almost constant column stays within the limit under every key, so without this, each would
+  // be read to its end each time.
   var audit = Audit(@source, @search, [column], findings.parts_of([column]), other => {
-    spoilers.supportable_exceptions(@rare_rows[other], key_codes, key_counts, edit sorter)
+    codes = @source.columns[other].codes
+    spoilers.may_be_supported(@rare_rows[other], codes, key_codes, key_counts, edit sorter)
   })
 
   key_groups = sorter.refine(all_rows, key_codes)
@@ -309,7 +310,8 @@ fn Inquiry.examine_pair(
   proved require is_pair(@source, key) and splits_into(coarse, @source, last, key)
   claim result.key == key and result.is_exact(@source)
 
-  var audit = Audit(@source, @search, key, findings.parts_of(key), _ => 0), batch = Groups.empty()
+  var audit = Audit(@source, @search, key, findings.parts_of(key), _ => false)
+  var batch = Groups.empty()
   var witness: [Code]? = none, next_review = 0
   for index in 0..coarse.count() {
     invariant audit.key == key and audit.is_vouched_for(@source, witness)
@@ -376,13 +378,13 @@ type Suspect { column: Size, limit: Size, tally: Tally = Tally {} }
 // The check of one key, as far as it has got.
 type Audit { key: Key, repeats: Size = 0, suspects: List<Suspect> }
 
-// `relisting_limit` gives the most exceptions for a column that's listed as spoiled under a part.
+// A column that's listed as spoiled under a part is allowed no exception, unless `may_relist` it.
 fn Audit.new(
   source: Table,
   search: Search,
   key: Key,
   parts: [read Finding],
-  relisting_limit: fn(Size) -> Size,
+  may_relist: fn(Size) -> Bool,
 ) -> Audit {
   claim result.key == key
   claim every column: Size {
@@ -395,7 +397,9 @@ fn Audit.new(
   usual_limit = spoilers.exception_limit(search.max_exceptions, source.row_count(), key.size)
   var limits = List<Size?>.filled(source.columns.size, usual_limit)
   for part in parts {
-    for column in part.spoiled { limits[column] = min(usual_limit, relisting_limit(column)) }
+    for column in part.spoiled {
+      if not may_relist(column) { limits[column] = 0 }
+    }
   }
 
   for at, part in parts {

@@ -177,3 +177,11 @@ test "the wide files have chains, duplicates, and pairs that hold or almost do" 
 
   expect [chains, duplicates, fixed_pairs, spoiled_pairs].all(files => files >= 10)
 }
+
+test "a rare spelling that ties within its key gives support only if it comes first" {
+  (first, second) = each(("y", "n"), ("n", "y"))
+  tied = "1,{first}\n1,{second}\n".repeat(2)
+  findings = discover_in("k,v\n" + tied + "2,y\n".repeat(10) + "3,n\n".repeat(1200))
+  expect findings.constants.spoiled == [1]
+  expect findings.singles[0].spoiled.has(1) == (first == "y")
+}

@@ -50,27 +50,35 @@ pub fn is_supported(key_groups: Groups, codes: [Code], commonest: Code?, excepti
   false
 }
 
-// No more exceptions than this can have enough support. It only looks at the column's *rare* rows,
-// which don't have its commonest spelling, so it's quick if the column is almost constant.
-// `key_counts` has how many rows of the file have each of `key_codes`.
-pub fn supportable_exceptions(
+// Returns false only if `is_supported` would. It reads just the column's `rare` rows, so it's quick
+// if the column is almost constant. `key_counts` has how many rows of the file have each key.
+pub fn may_be_supported(
   rare: [Row],
+  codes: [Code],
   key_codes: [Code],
   key_counts: [Int],
   edit sorter: Sorter,
-) -> Size {
-  var by_key = Groups.empty(), most_support = 0
+) -> Bool {
+  // A rare row that shares its key makes one exception, unless other rare rows have that key too.
+  var exceptions = rare.count(row => key_counts[key_codes[row]] > 1), most_support = 0
+  var by_key = Groups.empty()
   sorter.split(rare, key_codes, edit by_key)
   for index in 0..by_key.count() {
     rows = by_key.get(index)
+    common_count = key_counts[key_codes[rows[0]]] - rows.size
+    best_rare_count = rows.size - sorter.count_exceptions(rows, codes, rows.size)
 
-    // Where rare rows are in the minority, they're exceptions.
-    if 2 * rows.size >= key_counts[key_codes[rows[0]]] { most_support += rows.size - 1 }
+    // A tie may go either way, so it's taken for support.
+    if best_rare_count >= common_count {
+      exceptions -= best_rare_count - common_count
+      most_support += best_rare_count - 1
+    }
   }
 
-  most_support / support_per_exception
+  most_support >= support_per_exception * exceptions
 }
 
+// The rows that don't have the commonest spelling.
 pub fn rare_rows(codes: [Code], commonest: Code?) -> List<Row> {
   var rows = List<Row>()
   for row, code in codes {

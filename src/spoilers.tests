@@ -1,5 +1,7 @@
 import ./cells { Dialect }
+import ./model
 import ./samples { Sample }
+import ./sparse
 
 test "the odd row is blamed even if it comes first, and the later one in a tie" {
   source = tables.read_table("a,b\n1,x\n2,p\n1,y\n2,q\n1,y\n", Dialect {})
@@ -56,4 +58,28 @@ test "the usual row is found whether or not the first one has a majority" {
   expect find_usual(rows, [7, 8, 8, 7]) == (0, 2)
   expect find_usual(rows, [7, 8, 8, 9]) == (1, 2)
   expect find_usual(rows + [4], [7, 8, 8, 7, 8]) == (1, 3)
+}
+
+// Letting too much through would only be slow, so the tests of the whole search can't see that.
+test "the rare rows rule out no supported dependency, and all others but those with a tie" {
+  set_time_limit(120s)
+  for seed in 0..200 {
+    export = sparse.generate(u64(seed))
+    source = tables.read_table(export.text(), Dialect {})
+    var sorter = Sorter(source)
+    for key in export.columns() {
+      key_groups = model.groups(export, [key])
+      key_codes = source.columns[key].value_codes()
+      key_counts = count_each(key_codes, source.columns[key].spellings.size)
+      for position, column in source.columns {
+        wrong = key_groups.map(group => model.exceptions(export, group, position))
+        is_enough =
+          model.supporting_rows(export, key_groups, position) >= 5 * wrong.sum(rows => rows.size)
+        may_have_tie = wrong.any(rows => rows.any(odd => odd.usual_count <= rows.size))
+        rare = rare_rows(column.codes, commonest_code(column))
+        may_be = may_be_supported(rare, column.codes, key_codes, key_counts, edit sorter)
+        expect may_be == is_enough or (may_be and may_have_tie)
+      }
+    }
+  }
 }
