@@ -88,15 +88,26 @@ pub fn rare_rows(codes: [Code], commonest: Code?) -> List<Row> {
   rows
 }
 
+spec fn occurrences(codes: [Code], code: Int) -> Int { codes.count(other => other == code) }
+
 // Returns the code that the most rows have, and the earliest in a tie, or none if there are no
 // rows.
 pub fn commonest_code(column: Column) -> Code? {
+  claim (result is none) == column.codes.is_empty()
+  claim if result is some(best) {
+    spec most = occurrences(column.codes, best)
+    (every code in column.codes { occurrences(column.codes, code) <= most })
+      and column.codes.first_where(code => occurrences(column.codes, code) == most) == best
+  }
+
   counts = count_each(column.codes, column.spellings.size)
   column.codes.min_by(code => -counts[code])
 }
 
 // Returns how many rows have each code.
 pub fn count_each(codes: [Code], code_count: Size) -> List<Int> {
+  claim every code in codes { result.get(code) == occurrences(codes, code) }
+
   var counts = List.filled(code_count, 0)
   for code in codes { counts[code] += 1 }
   counts
@@ -165,6 +176,7 @@ spec fn count_alike(rows: [Row], codes: [Code], code: Code?) -> Int {
 fn find_usual(rows: [Row], codes: [Code]) -> (Row, Size) {
   claim rows.has(result.0) and result.1 == count_alike(rows, codes, codes.get(result.0))
   claim every row in rows { count_alike(rows, codes, codes.get(row)) <= result.1 }
+  claim rows.first_where(row => count_alike(rows, codes, codes.get(row)) == result.1) == result.0
 
   // A group may be most of the file, and then its first row is nearly always in the majority.
   first_code = codes[rows[0]]
