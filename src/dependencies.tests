@@ -1,3 +1,5 @@
+import random
+import tasks
 import ./cells { Dialect }
 import ./model
 import ./samples { Cell, Sample }
@@ -184,4 +186,28 @@ test "a rare spelling that ties within its key gives support only if it comes fi
   findings = discover_in("k,v\n" + tied + "2,y\n".repeat(10) + "3,n\n".repeat(1200))
   expect findings.constants.spoiled == [1]
   expect findings.singles[0].spoiled.has(1) == (first == "y")
+}
+
+test "almost constant columns aren't read to their ends under every key" {
+  set_time_limit(120s)
+
+  // Each column is filled in the same 30 rows, and in about 10 of its own.
+  var text = List.filled_by(400, column => wide.heading(column)).join(",") + "\n"
+  var rng = random.new(1)
+  for row in 0..10_000 {
+    for column in 0..400 {
+      if row % 333 == 300 or rng.below(1000) == 0 { text.push('y') }
+      text.push(if column == 399 { '\n' } else { ',' })
+    }
+  }
+
+  source = tables.read_table(text, Dialect {})
+
+  // A test counts this in steps. The search takes under 5 seconds' worth, and without its shortcut
+  // over 20.
+  findings = tasks.isolated(limits: tasks.Limits { cpu: :total(10s) }, () => {
+    discover(source, Search { tries_pairs: false })
+  })
+
+  expect findings.constants.spoiled.size == 400
 }
