@@ -5,6 +5,7 @@ import ./offers
 import ./planner { Lookup }
 import ./report
 import ./samples { Cell, Sample }
+import ./sparse
 import ./wide { Export }
 
 fn plan_for(document: Document) -> Plan {
@@ -180,4 +181,25 @@ test "whatever the options, a report that gives no warning has the best saving" 
   if verdict.starts_with("The best splits") or verdict.starts_with("No split") {
     expect plan.saving == model_best_saving(export)
   }
+}
+
+test "what's listed as spoiled never changes the tables or their description" {
+  set_time_limit(120s)
+  var with_both = 0
+  for seed in 0..150 {
+    input = sparse.generate(u64(seed)).text()
+    document = tables.read_document(input, Dialect {})
+    (source, width) = (document.contents, document.contents.columns.size)
+    unlisted = dependencies.discover(source, Search { max_exceptions: 0 })
+    listed = dependencies.discover(source, Search { max_exceptions: 100 })
+    before = make_pieces(input, document, planner.plan(width, offers.collect(source, unlisted)))
+    after = make_pieces(input, document, planner.plan(width, offers.collect(source, listed)))
+    expect unlisted.all().all(finding => finding.spoiled.is_empty())
+    expect before.files == after.files
+    if after.files.size > 2 and listed.singles.any(single => not single.spoiled.is_empty()) {
+      with_both += 1
+    }
+  }
+
+  expect with_both >= 30
 }
