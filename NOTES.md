@@ -1,26 +1,7 @@
 # Notes
 
 ## Open questions
-- **Are `Munich` and `"Munich"` one value?** In a key they are, as they would be in a database. But a
-  column only moves to a smaller file if the rows with one key also quote it alike, or the original
-  couldn't be rebuilt byte for byte. A row that differs only in its quotes counts as an exception.
-  So two exports that quote differently, put end to end, may get no split at all, with no hint why.
-- **May a key be missing?** Yes: a missing value is a key like any other, and matches only another
-  missing value. SQL's `=` and `PRIMARY KEY` don't allow that, so the description marks such keys.
-- **How many exceptions leave a dependency "otherwise perfect"?** The spec gives no number. We take
-  1% of the rows, at least 1 and at most 100, and `--max-exceptions` changes that.
-- **Is a row with too few cells a row with missing values?** We take it for damage, and refuse the
-  file. A missing value is an empty cell with no quotes.
-- **Should the report be capped?** It lists all that it finds, even by chance. A sparse file of
-  20,000 rows and 300 columns (7 MB) gets 51 MB, and ten rows of 400 columns get 450 MB and take
-  1.5 GB of memory. `--no-pairs` avoids that.
-- **Should main.csv always have two columns?** If it's left with one, a missing value is a blank
-  line. `join` reads that as a row, but Python's `csv.DictReader`, for one, skips it without a word.
-  Keeping a second column would prevent that, and save less.
-- **Should schema.json count as space?** It's small unless line endings keep changing. Six million
-  rows (59 MB) that alternate LF and CR LF give 17 MB of tables, and 414 MB of schema.json.
-- **Should `join` detect deliberate changes?** It can't if the checksum in schema.json was changed to
-  match. That would take a signature, or a checksum that's kept elsewhere.
+None.
 
 ## Rules that must always hold
 1. Joining the pieces gives me my file back byte for byte: every row, in order, duplicates included.
@@ -33,9 +14,19 @@
 6. I never get a wrong file from pieces that were damaged or changed, unless their checksum was
    changed to match.
 7. Nothing of mine is overwritten, and a run that fails leaves no half-written result.
+8. If a few rows spoil a dependency on one column, within the limit, and five rows support it for
+   each of them, I'm told of it, and of the fewest rows that I'd have to mend.
+9. What's listed as spoiled never affects the splits: the tables and schema.json are the same, byte
+   for byte.
 
 ## Other rules
-- Space means the bytes of the tables, with their headers. schema.json and report.txt don't count.
+- Space means the bytes of the tables, with their headers. schema.json and report.txt don't count,
+  however large they get. The report lists all that's found, even by chance.
+- In a key, `Munich` and `"Munich"` are one value. But a column only moves to a smaller file if the
+  rows with one key also quote it alike, and a row that differs only in its quotes is an exception.
+- A missing value is a key like any other, and matches only another missing value. SQL's `=` and
+  `PRIMARY KEY` don't allow that, so schema.json marks such keys.
+- main.csv may be left with one column. No second one is kept to avoid blank lines.
 - Any true dependency may be used, even one that holds by chance. So a constant column goes to
   whichever table it costs least in, or gets one under a column with few values.
 - The two columns of a key may be referenced from different files.
@@ -43,7 +34,9 @@
 - A pair is only listed with the columns that neither of its own determines, and a constant column
   isn't listed under any key. A file of fewer than two rows has nothing listed.
 - Among the rows with one key, the commonest spelling counts as right, and the earliest wins a tie.
-- A spoiled dependency is listed if the rows that repeat a key and agree, duplicates included,
+- A spoiled dependency is only listed if its exceptions are within the limit, which is 1% of the
+  rows, at least 1 and at most 100, unless `--max-exceptions` gives another.
+- Within that limit, it's listed if the rows that repeat a key and agree, duplicates included,
   are at least a tenth of the file and no fewer than the exceptions. If several rows spoil a pair,
   the other rows with their keys also have to outnumber them two to one.
 - One whose key is a single column is also listed if five rows *support* it for each exception. Such
@@ -59,11 +52,14 @@
   at the start of a file never are.
 - Any encoding that extends ASCII is kept as it is. Names and reports read what isn't UTF-8 as
   Latin-1. UTF-16 with a byte-order mark, an empty file, and more than 2^32 - 1 rows are refused.
+- A row with too few cells is damage, and the file is refused.
 - A quote inside an unquoted cell is an ordinary character. Text after a closing quote is refused.
-- Only an empty cell is missing. `NULL`, `NA` and `\N` are ordinary values, and spaces count.
+- Only an empty cell with no quotes is missing. `NULL`, `NA` and `\N` are ordinary values, and
+  spaces count.
 - In reports and schema.json, a column with no heading is `column_N`, and a repeated name gets `_2`,
   `_3` and so on, skipping any name that's another column's heading. The pieces keep their headings,
   or have none if the original had none.
 - The pieces end in .tsv if the delimiter is a tab, and otherwise in .csv.
 - `split` refuses a folder that exists, even an empty one.
-- `join` refuses pieces that were edited, unless they still give the original.
+- `join` refuses pieces that were edited, unless they still give the original. It can't detect a
+  deliberate change if the checksum in schema.json was changed to match.

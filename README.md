@@ -13,6 +13,10 @@ file into smaller linked tables that rebuild it byte for byte.
     zip -> city, but for 1 row
       line 9: 80331 -> Muenchen, not München as on line 2 and 6 more
 
+A dependency on one column is always listed if its spoiling rows are within the limit, and five rows
+*support* it for each of them. Those are right rows that repeat an earlier row's key and spelling,
+where that spelling isn't the column's commonest. NOTES.md has the other reasons for listing one.
+
 **split** makes those splits, in a new folder:
 
     file             rows  bytes  key       columns
@@ -33,7 +37,7 @@ in. A missing value is written as nothing and an empty one as `""`, as in Postgr
 | `--no-header` | The first line is a row like the others |
 | `--no-quotes` | A quotation mark is an ordinary character |
 | `--no-pairs` | Only single columns are tried as keys, which is much faster on a very wide file. The output says so |
-| `--max-exceptions N` | Lists dependencies that up to N rows spoil. It never affects the splits |
+| `--max-exceptions N` | Lists dependencies that up to N rows spoil. The default is 1% of the rows, from 1 to 100. It never affects the splits |
 
 The exit code is 1 if a file is damaged or can't be read or written, and 2 for a wrong command line.
 
@@ -42,6 +46,17 @@ The file is held in memory. On four cores, splitting a million rows of 21 column
 much more in a very wide file: 2,000 rows of 1,000 columns took 33 seconds and 1 GB, and a tenth of
 a second with `--no-pairs`. Where there are too many ways to split a file to rule them all out, the
 best that was found is used, and the output says so.
+
+## Limits
+- Slips with less evidence than the rules ask for aren't listed, whatever `--max-exceptions` says.
+- Two exports that quote differently, put end to end, may get no split, since a column only moves
+  if the rows with one key quote it alike.
+- If main.csv is left with one column, a missing value is a blank line. `join` reads that as a row,
+  but some readers, such as Python's `csv.DictReader`, skip it.
+- The report has no cap, and `--no-pairs` makes it much smaller. With pairs, ten rows of 400 columns
+  got a report of 450 MB.
+- schema.json grows when line endings keep changing. Six million rows (59 MB) that alternate LF and
+  CR LF got 414 MB of it.
 
 ## How sure is it?
 
@@ -63,6 +78,8 @@ run that crashes. Cutting the file into cells, and putting the results into word
 - Each row that's blamed for spoiling a dependency differs from one with the same key, and without
   those rows the dependency is perfect. That they're the fewest, and which spoiled dependencies get
   listed, are only tested.
+- The steps that pick the commonest spelling, in a column or among the rows with one key, are right,
+  and pick the earliest in a tie. Using it to blame rows and to count support is only tested.
 - The join gives every row, in order, the lookup row that has its key's values. That step refuses
   just if a key or its column is absent, or a key occurs twice.
 - No two columns get one name, and a heading always names the first column that has it.
@@ -72,6 +89,9 @@ run that crashes. Cutting the file into cells, and putting the results into word
 **Only tested.**
 - The report's dependencies, counts and spoiling rows match those of a slow model, word for word, on
   generated files of up to 12 columns with chains and duplicate rows. The findings do on up to 16.
+- A dependency with five supporting rows for each exception is reported with its spoiling rows, on
+  generated files of up to 2,000 rows whose keys seldom repeat or whose columns are almost constant.
+  On such files, the tables and schema.json are the same whether or not anything is listed.
 - No other splits save more than those that are called the best, on generated files of up to nine
   columns. Wherever the limit on steps stops the search, the plan can be joined and saves what it
   says. A file that reaches the real limit gets the warning in the summary and the report.
