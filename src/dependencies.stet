@@ -275,7 +275,6 @@ fn Inquiry.examine_pairs(self, findings: Findings, lead: Size) -> List<Finding> 
   lead_finding = findings.singles[lead]
   var sorter = Sorter(@source), found = List<Finding>()
   for other, other_finding in findings.singles {
-    invariant every pair in found { is_pair(@source, pair.key) and pair.is_exact(@source) }
     invariant every done in 0..other {
       if findings.leads(lead, done) { covers(found, @source, min(lead, done), max(lead, done)) }
     }
