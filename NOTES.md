@@ -1,7 +1,10 @@
 # Notes
 
 ## Open questions
-None.
+- Should a column called `true` or `false`, in any case, keep its name? SQLite renames such a column
+  of a view to `column2` or the like, however it's quoted. So `sql` counts it as illegal, and it
+  becomes `true_2` everywhere.
+- Does `XMIN` match an earlier `xmin`, which has become `xmin_2`? For now it doesn't, and stays.
 
 ## Rules that must always hold
 1. Joining the pieces gives me my file back byte for byte: every row, in order, duplicates included.
@@ -18,6 +21,10 @@ None.
    each of them, I'm told of it, and of the fewest rows that I'd have to mend.
 9. What's listed as spoiled never affects the splits: the tables and schema.json are the same, byte
    for byte.
+10. Any script that I'm given loads in SQLite and in PostgreSQL, even with every key enforced. Its
+    view, ordered by `row_number`, has every original row once, duplicates included, with no value
+    changed. SQLite may show `1.50` as `1.5`.
+11. I never get a script from pieces that `join` would refuse.
 
 ## Other rules
 - Space means the bytes of the tables, with their headers. schema.json and report.txt don't count,
@@ -63,3 +70,18 @@ None.
 - `split` refuses a folder that exists, even an empty one.
 - `join` refuses pieces that were edited, unless they still give the original. It can't detect a
   deliberate change if the checksum in schema.json was changed to match.
+- In a script, an ending is free if no name that stays has it, even a later one, and no earlier
+  column was given it. So `Name`, `name`, `NAME_2` become `Name`, `name_3`, `NAME_2`.
+- The illegal names are `tableoid`, `xmin`, `cmin`, `xmax`, `cmax` and `ctid` in lowercase, `true`
+  and `false` in any case, and the empty name.
+- A long name is cut to 63 bytes, between characters. If that's taken, it's cut further to make room
+  for an ending. Tables are named by the same rules, and the view keeps the name `original`.
+- A number's digits include the zero of `0.5`. `1` and `1.0` are one number written in two ways, but
+  `1` and `"1"` aren't.
+- Whether a column is read as Latin-1 is decided for the whole column, and apart from its heading.
+- A missing key finds its row in the view. A table with such a key gets an extra index for that,
+  which the outline doesn't show.
+- `sql` goes by the pieces themselves, and not by `rows`, `referenced_by` or `has_missing` in
+  schema.json, which `join` doesn't check either.
+- A row that was added to a piece by hand is loaded, and counts toward its columns' types. It's
+  refused if it breaks a foreign key, or would have the original's UTF-8 read as Latin-1.
