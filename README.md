@@ -49,6 +49,7 @@ best that was found is used, and the output says so.
 
 ## Limits
 - Slips with less evidence than the rules ask for aren't listed, whatever `--max-exceptions` says.
+- Duplicate rows count as support, so they can get dependencies listed that only hold by chance.
 - Two exports that quote differently, put end to end, may get no split, since a column only moves
   if the rows with one key quote it alike.
 - If main.csv is left with one column, a missing value is a blank line. `join` reads that as a row,
