@@ -76,7 +76,7 @@ fn join_tables(files: Files, described: Schema) -> List<u8> {
   }
 }
 
-fn read_piece(files: Files, name: Str, width: Size, dialect: Dialect) -> Table {
+pub fn read_piece(files: Files, name: Str, width: Size, dialect: Dialect) -> Table {
   claim if succeeds { result.columns.size == width }
 
   contents = contents_of(files, name)

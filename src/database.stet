@@ -1,0 +1,169 @@
+// The tables that a folder of pieces becomes, with their names, types, keys and values.
+import parallel
+import ./cells { Dialect }
+import ./join
+import ./names
+import ./schema { Files, Schema }
+import ./sql_names { Namespace }
+import ./sql_types { SqlType }
+import ./tables { Code, Table }
+
+pub const view_name = "original"
+
+// A column of one table. For each row, `codes` has a position in `values`, where none is NULL.
+pub data Field { name: Text, sql_type: SqlType, values: List<Text?>, codes: List<Code> }
+
+// Its key is its first `key_size` fields. `references` has the positions of the tables that it has
+// foreign keys to. Such a key's columns have the same names on both sides.
+pub data SqlTable { name: Text, fields: List<Field>, key_size: Size, references: List<Size> }
+
+// The first table is main, and each other one's key is in the tables before it. `namespace` has the
+// names of the tables and the view.
+pub data Database { tables: List<SqlTable>, view_columns: List<Text>, namespace: Namespace }
+
+pub fn Field.value(self, row: Int) -> Str? {
+  if @values[@codes[row]] is some(text) { text } else { none }
+}
+
+pub fn Field.has_missing(self) -> Bool { @values.any(value => value is none) }
+
+pub fn SqlTable.row_count(self) -> Size { @fields[0].codes.size }
+
+pub fn SqlTable.key(self) -> [Field] { @fields[..@key_size] }
+
+pub fn SqlTable.has_missing_key(self) -> Bool { @key().any(field => field.has_missing()) }
+
+// `labels` are the names that schema.json gives its columns. The first `key_size` are its key.
+data Piece { file: Text, labels: List<Text>, key_size: Size, contents: Table }
+
+// How a column is loaded, in every table that has it.
+data Reading { name: Text, sql_type: SqlType, is_latin1: Bool }
+
+pub fn from_pieces(files: Files) -> Database {
+  _ = join.rebuild(files)
+  described = join.read_schema(files[schema.file_name])
+  pieces = read_pieces(files, described)
+  homes = find_homes(pieces)
+
+  labels = described.original.columns
+  var columns = Namespace()
+  column_names = columns.add_all(labels)
+  row_number = columns.add("row_number")
+  readings = Map.of_pairs(parallel.filled_by(labels.size, position => {
+    (labels[position], choose_reading(pieces, labels[position], column_names[position]))
+  }))
+
+  var namespace = Namespace()
+  _ = namespace.add(view_name)
+  table_names = namespace.add_all(pieces.map(piece => piece.file.cut_last('.').0))
+  var made = List<SqlTable>()
+  for position, piece in pieces {
+    var fields = piece.fields(readings)
+    if position == 0 {
+      fields.insert(0, row_numbers(row_number, piece.contents.row_count()))
+    }
+
+    made.push(SqlTable {
+      name: table_names[position],
+      fields,
+      key_size: if position == 0 { 1 } else { piece.key_size },
+      references: find_references(pieces, homes, position),
+    })
+  }
+
+  Database { tables: made, view_columns: [row_number] + column_names, namespace }
+}
+
+fn read_pieces(files: Files, described: Schema) -> List<Piece> {
+  dialect = described.dialect()
+  [read_piece(files, described.main.file, [], described.main.columns, dialect)]
+    + described.lookups.map(lookup => {
+      read_piece(files, lookup.file, lookup.key.map(part => part.column), lookup.columns, dialect)
+    })
+}
+
+fn read_piece(files: Files, file: Str, key: [Text], others: [Text], dialect: Dialect) -> Piece {
+  from files, file
+
+  contents = join.read_piece(files, file, key.size + others.size, dialect)
+  Piece { file, labels: key + others, key_size: key.size, contents }
+}
+
+// Returns the piece that each column is in, other than as a key. The join doesn't check what
+// schema.json says of that, so it isn't used.
+fn find_homes(pieces: [Piece]) -> Map<Text, Size> {
+  var homes = Map<Text, Size>()
+  for position, piece in pieces {
+    for label in piece.labels[piece.key_size..] { homes[label] = position }
+  }
+
+  homes
+}
+
+// Returns the pieces whose whole key is at home in this one.
+fn find_references(pieces: [Piece], homes: Map<Text, Size>, from: Size) -> List<Size> {
+  var targets = List<Size>()
+  for target in from + 1..pieces.size {
+    key = pieces[target].labels[..pieces[target].key_size]
+    if key.all(label => homes[label] == from) { targets.push(target) }
+  }
+
+  targets
+}
+
+fn choose_reading(pieces: [Piece], label: Str, name: Str) -> Reading {
+  var spellings = List<[u8]>()
+  for piece in pieces {
+    if piece.labels.find_where(own => own == label) is some(position) {
+      spellings.extend(piece.contents.columns[position].spellings)
+    }
+  }
+
+  is_latin1 = spellings.any(spelling => spelling.utf8() is none)
+  values = spellings.filter_map(spelling => decode(pieces[0].contents.dialect, spelling, is_latin1))
+  Reading { name, sql_type: sql_types.type_of(values), is_latin1 }
+}
+
+fn decode(dialect: Dialect, spelling: [u8], is_latin1: Bool) -> Text? {
+  :text(bytes) = dialect.value(spelling) else return none
+  if is_latin1 { names.from_latin1(bytes) } else { bytes.utf8() else panic("its column is UTF-8") }
+}
+
+fn Piece.fields(self, readings: Map<Text, Reading>) -> List<Field> {
+  parallel.filled_by(@labels.size, position => {
+    (reading, column) = (readings[@labels[position]], @contents.columns[position])
+    values =
+      column.spellings.map(spelling => decode(@contents.dialect, spelling, reading.is_latin1))
+    Field { name: reading.name, sql_type: reading.sql_type, values, codes: column.codes }
+  })
+}
+
+fn row_numbers(name: Str, row_count: Size) -> Field {
+  values = List<Text?>.filled_by(row_count, row => "{row + 1}")
+  Field { name, sql_type: :bigint, values, codes: List.filled_by(row_count, row => Code(row)) }
+}
+
+// A column's type and constraint, as SQL writes them.
+pub fn Field.definition(self) -> Text {
+  if @has_missing() { @sql_type.keyword } else { "{@sql_type.keyword} NOT NULL" }
+}
+
+pub fn SqlTable.key_kind(self) -> Str {
+  if @has_missing_key() { "UNIQUE" } else { "PRIMARY KEY" }
+}
+
+fn SqlTable.key_names(self) -> Text { @key().map(field => field.name).join(", ") }
+
+pub fn Database.outline(self) -> Text {
+  var text = ""
+  for own in @tables {
+    text += "{own.name}\n"
+    for field in own.fields { text += "  {field.name} {field.definition()}\n" }
+    text += "  {own.key_kind()} ({own.key_names()})\n"
+    for target in own.references {
+      text += "  FOREIGN KEY ({@tables[target].key_names()}) REFERENCES {@tables[target].name}\n"
+    }
+  }
+
+  text
+}

@@ -1,0 +1,86 @@
+import ./folders
+import ./planner { Lookup }
+import ./samples { Sample }
+
+fn SqlTable.rows(self) -> List<List<Text?>> {
+  List.filled_by(@row_count(), row => @fields.map(field => field.values[field.codes[row]]))
+}
+
+test "a missing value is NULL, an empty one is text, and quotes are taken off" {
+  made = from_pieces(folders.planned("a,b\n,\"7\"\n\"\",8\n\"x\"\"y\",7\n"))
+  expect made.tables[0].rows() == [["1", none, "7"], ["2", "", "8"], ["3", `x"y`, "7"]]
+  expect made.view_columns == ["row_number", "a", "b"]
+}
+
+test "a column that isn't all UTF-8 is all read as Latin-1, in each table that has it" {
+  input = concat(["k,v\nü,ä\n", [0xfc], ",ö\n"])
+  made = from_pieces(folders.planned(input, [Lookup { key: [0], moved: [1] }]))
+  expect made.tables[0].rows() == [["1", "Ã¼"], ["2", "ü"]]
+  expect made.tables[1].rows() == [["Ã¼", "ä"], ["ü", "ö"]]
+}
+
+test "a file with no rows has columns of text that can't be missing" {
+  expect from_pieces(folders.planned("a\n")).outline()
+    == "main\n  row_number BIGINT NOT NULL\n  a TEXT NOT NULL\n  PRIMARY KEY (row_number)\n"
+}
+
+test "a pair has a foreign key just if one table references it, and a name is one everywhere" {
+  lookups = [
+    Lookup { key: [0], moved: [1, 2] },
+    Lookup { key: [1, 2], moved: [4] },
+    Lookup { key: [2, 3], moved: [5] },
+  ]
+  expect from_pieces(folders.planned("a,A,c,d,e,f\n1,,3,4,5,6\n", lookups)).outline() == """
+    main
+      row_number BIGINT NOT NULL
+      a BIGINT NOT NULL
+      d BIGINT NOT NULL
+      PRIMARY KEY (row_number)
+      FOREIGN KEY (a) REFERENCES by_a
+    by_a
+      a BIGINT NOT NULL
+      A_2 TEXT
+      c BIGINT NOT NULL
+      PRIMARY KEY (a)
+      FOREIGN KEY (A_2, c) REFERENCES by_a_c
+    by_a_c
+      A_2 TEXT
+      c BIGINT NOT NULL
+      e BIGINT NOT NULL
+      UNIQUE (A_2, c)
+    by_c_d
+      c BIGINT NOT NULL
+      d BIGINT NOT NULL
+      f BIGINT NOT NULL
+      PRIMARY KEY (c, d)
+
+    """
+}
+
+test "long names of tables stay distinct" {
+  long = "k".repeat(60)
+  lookups = [Lookup { key: [0, 1], moved: [3] }, Lookup { key: [0, 2], moved: [4] }]
+  made = from_pieces(folders.planned("{long},b,c,d,e\n1,2,3,4,5\n", lookups))
+  expect made.tables.map(own => own.name) == ["main", "by_{long}", "by_{"k".repeat(58)}_2"]
+}
+
+test "the tables join to the original's values, if a NULL key matches a NULL" (sample: Sample) {
+  made = from_pieces(folders.best(sample.text()))
+  expect made.tables[0].row_count() == sample.rows().size
+  for row, cells in sample.rows() {
+    var known = Map.of(made.tables[0].fields, field => (field.name, field.values[field.codes[row]]))
+    for lookup in made.tables[1..] {
+      wanted = lookup.key().map(field => known[field.name])
+      matches = lookup.rows().filter(values => values[..lookup.key_size] == wanted)
+      expect matches.size == 1
+      for position, field in lookup.fields { known[field.name] = matches[0][position] }
+    }
+
+    var expected: List<Text?> = ["{row + 1}"]
+    for cell in cells {
+      expected.push(if cell is :missing { none } else { cell.value })
+    }
+
+    expect made.view_columns.map(name => known[name]) == expected
+  }
+}
