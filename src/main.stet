@@ -5,12 +5,14 @@ import file_trees
 import io
 import system
 import ./cells { Delimiter, Dialect }
+import ./database
 import ./dependencies { Findings, Search }
 import ./join
 import ./offers
 import ./planner { Plan }
 import ./report
 import ./schema { Files }
+import ./script
 import ./split
 import ./tables { Document, Table }
 
@@ -23,6 +25,7 @@ type Command =
   | analyze(file: cli.File, Options)  // list a file's dependencies, and the rows that spoil some
   | split(file: cli.File, folder: cli.File, Options)  // write the smaller files to a new folder
   | join(folder: cli.File, JoinOptions)  // rebuild the original from such a folder
+  | sql(folder: cli.File, SqlOptions)  // print a script that loads it into SQLite or PostgreSQL
 
 data Options {
   delimiter: DelimiterName?,  // the character between cells, or "tab" (default: guessed)
@@ -37,12 +40,17 @@ data JoinOptions {
   out: cli.File?,  // save it as this new file (default: print it)
 }
 
+data SqlOptions {
+  out: cli.File?,  // save it as this new file, and print an outline of the tables
+}
+
 type DelimiterName = Text
   where parse_delimiter(it) is not none, "must be \"tab\" or one ASCII character, and not a quote"
 
 CommandLine is cli.Cli { command as "COMMAND" }
 Options is cli.Cli { delimiter as "-d --delimiter CHARACTER" }
 JoinOptions is cli.Cli { out as "-o --out FILE" }
+SqlOptions is cli.Cli { out as "-o --out FILE" }
 
 // Why a run failed, as the user is told.
 data Failure { message: Text }
@@ -151,6 +159,18 @@ fn save_folder(folder: Path, files: Files, report_text: Str) {
   }
 }
 
+fn read_folder(path: Path) -> Files {
+  // A Folder doesn't follow links or leave itself, whatever names the description gives.
+  folder = io.Folder.open_to_read(path)
+  var files = Files()
+  files[schema.file_name] = folder.read(schema.file_name)
+  for name in join.read_schema(files[schema.file_name]).table_files() {
+    files[name] = folder.read(name)
+  }
+
+  files
+}
+
 fn join_folder(path: Path, out: Path?) {
   // Only what has passed the join's checks is saved or printed.
   claim before io.save_new(_, contents, _) {
@@ -162,16 +182,19 @@ fn join_folder(path: Path, out: Path?) {
     any join.rebuild(_) returned original { io.printed() == original }
   }
 
-  // A Folder doesn't follow links or leave itself, whatever names the description gives.
-  folder = io.Folder.open_to_read(path)
-  var files = Files()
-  files[schema.file_name] = folder.read(schema.file_name)
-  for name in join.read_schema(files[schema.file_name]).table_files() {
-    files[name] = folder.read(name)
-  }
-
-  original = join.rebuild(files)
+  original = join.rebuild(read_folder(path))
   if out is some(file) { io.save_new(file, original) } else { io.with_stdout(add => add(original)) }
+}
+
+fn export_folder(path: Path, out: Path?) {
+  made = database.from_pieces(read_folder(path))
+  text = script.write(made)
+  if out is some(file) {
+    io.save_new(file, text)
+    io.with_stdout(add => add(made.outline()))
+  } else {
+    io.with_stdout(add => add(text))
+  }
 }
 
 fn run(command: Command) {
@@ -189,6 +212,7 @@ fn run(command: Command) {
     :analyze(file, options) => analyze(file.path(), options)
     :split(file, folder, options) => split_file(file.path(), folder.path(), options)
     :join(folder, options) => join_folder(folder.path(), options.out?.path())
+    :sql(folder, options) => export_folder(folder.path(), options.out?.path())
   }
 }
 

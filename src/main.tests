@@ -486,3 +486,215 @@ test "the one wrong row of a closed shop is listed, though few shops are closed"
     expect run_command("split in out").stdout.contains("A few rows spoil 2 dependencies.")
   })
 }
+
+// Splits this file, and saves its script as load.sql.
+fn export_outline(input: Str) -> CommandResult {
+  write_file("in", input)
+  expect run_command("split in pieces").exit_code == 0
+  run_command("sql pieces {each("--out", "-o")} load.sql")
+}
+
+fn furniture_orders() -> Text {
+  customers = [
+    "C1,Anna O'Neill,80331,München (Altstadt-Lehel)",
+    "C2,Bernd Huber,01067,Dresden (Innere Altstadt)",
+    "C3,Clara Vogel,80331,München (Altstadt-Lehel)",
+    "C4,Dieter Maier,01067,Dresden (Innere Altstadt)",
+    "C5,Eva Schuster,80331,München (Altstadt-Lehel)",
+  ]
+  items = [
+    `7,"Lamp, with a brass foot",19.90`,
+    `8,"Desk, 120 by 60 cm",249.00`,
+    `9,Folding chair in beech,35.50`,
+  ]
+  var text = "order,day,customer,name,zip,city,item,description,price\n"
+  for row in List.filled_by(15, row => row) + [3] {
+    text += "{1001 + row},2026-03-{(row + 1).zero_pad(2)},{customers[row % 5]},{items[row % 3]}\n"
+  }
+
+  text
+}
+
+test "sql saves the script that it would print as a new file, and outlines it" with scenarios {
+  outline = """
+    main
+      row_number BIGINT NOT NULL
+      order BIGINT NOT NULL
+      day DATE NOT NULL
+      customer TEXT NOT NULL
+      item BIGINT NOT NULL
+      PRIMARY KEY (row_number)
+      FOREIGN KEY (customer) REFERENCES by_customer
+      FOREIGN KEY (item) REFERENCES by_item
+    by_customer
+      customer TEXT NOT NULL
+      name TEXT NOT NULL
+      zip TEXT NOT NULL
+      PRIMARY KEY (customer)
+      FOREIGN KEY (zip) REFERENCES by_zip
+    by_item
+      item BIGINT NOT NULL
+      description TEXT NOT NULL
+      price NUMERIC NOT NULL
+      PRIMARY KEY (item)
+    by_zip
+      zip TEXT NOT NULL
+      city TEXT NOT NULL
+      PRIMARY KEY (zip)
+
+    """
+  with_tool(() => {
+    expect export_outline(furniture_orders()) == CommandResult { stdout: outline }
+    saved_script = read_file("load.sql") else panic("it was saved")
+    expect saved_script.starts_with("BEGIN;\n") and saved_script.ends_with("\nCOMMIT;\n")
+    expect run_command("sql pieces") == CommandResult { stdout: saved_script }
+    write_file("load.sql", "mine")
+    expect run_command("sql pieces --out load.sql") == refusal(`"load.sql": it already exists`)
+    expect read_file("load.sql") == "mine"
+  })
+}
+
+test "sql makes a key with a missing value UNIQUE" with scenarios {
+  rows = "80331,München\n,no address given\n\"\",address withheld\n\"80331\",München\n"
+  outline = """
+    main
+      row_number BIGINT NOT NULL
+      zip TEXT
+      PRIMARY KEY (row_number)
+      FOREIGN KEY (zip) REFERENCES by_zip
+    by_zip
+      zip TEXT
+      city TEXT NOT NULL
+      UNIQUE (zip)
+
+    """
+  with_tool(() => {
+    expect export_outline("zip,city\n" + rows.repeat(3)) == CommandResult { stdout: outline }
+  })
+}
+
+test "sql gives each column the first type that fits" with scenarios {
+  lines: List<Text> = [
+    `whole,too_big,mixed,digits_15,digits_16,two_ways,zero_led,minus_zero,plus,`
+      + `exponent,bare_point,empty,day,no_day,nothing`,
+    `9223372036854775807,9223372036854775808,"12",0.12345678901234,0.123456789012345,`
+      + `1.5,01067,-0.0,+1,1e3,.5,"",2024-02-29,2023-02-29,`,
+    `"0",1,-0.25,123456789012345,1,1.50,80331,1,2,2,2,2,"0001-01-01",2024-01-01,`,
+    `-9223372036854775808,2,,3,3,3,90402,3,3,3,3,3,,2024-01-02,`,
+  ]
+  outline = """
+    main
+      row_number BIGINT NOT NULL
+      whole BIGINT NOT NULL
+      too_big TEXT NOT NULL
+      mixed NUMERIC
+      digits_15 NUMERIC NOT NULL
+      digits_16 TEXT NOT NULL
+      two_ways TEXT NOT NULL
+      zero_led TEXT NOT NULL
+      minus_zero TEXT NOT NULL
+      plus TEXT NOT NULL
+      exponent TEXT NOT NULL
+      bare_point TEXT NOT NULL
+      empty TEXT NOT NULL
+      day DATE
+      no_day TEXT NOT NULL
+      nothing TEXT
+      PRIMARY KEY (row_number)
+
+    """
+  with_tool(() => {
+    expect export_outline(lines.join("\n") + "\n") == CommandResult { stdout: outline }
+  })
+}
+
+test "sql renames just the columns that it has to" with scenarios {
+  input = """
+    Name,name,NAME_2,xmin,XMAX,Row_Number,select,"say ""hi""",,select
+    a,b,c,1,2,3,d,e,f,g
+    h,i,j,4,5,6,k,l,m,n
+
+    """
+  outline = """
+    main
+      row_number_2 BIGINT NOT NULL
+      Name TEXT NOT NULL
+      name_3 TEXT NOT NULL
+      NAME_2 TEXT NOT NULL
+      xmin_2 BIGINT NOT NULL
+      XMAX BIGINT NOT NULL
+      Row_Number BIGINT NOT NULL
+      select TEXT NOT NULL
+      say "hi" TEXT NOT NULL
+      column_9 TEXT NOT NULL
+      select_2 TEXT NOT NULL
+      PRIMARY KEY (row_number_2)
+
+    """
+  with_tool(() => expect export_outline(input) == CommandResult { stdout: outline })
+}
+
+test "sql gives no foreign key to a pair that two tables reference" with scenarios {
+  var input = "item,price,quantity,total,zone,carrier\n"
+  for position, item in ["A", "B", "C", "D", "E", "F"] {
+    price = 1000 + 1500 * (position / 2)
+    for quantity in [1, 2, 4] {
+      for zone in ["N", "S"] {
+        carrier = if (quantity == 1) == (zone == "N") { "courier" } else { "freight train" }
+        input += "{item},{price}.00,{quantity},{price * quantity}.00,{zone},by {carrier}\n"
+      }
+    }
+  }
+
+  outline = """
+    main
+      row_number BIGINT NOT NULL
+      item TEXT NOT NULL
+      quantity BIGINT NOT NULL
+      zone TEXT NOT NULL
+      PRIMARY KEY (row_number)
+      FOREIGN KEY (item) REFERENCES by_item
+      FOREIGN KEY (quantity, zone) REFERENCES by_quantity_zone
+    by_item
+      item TEXT NOT NULL
+      price NUMERIC NOT NULL
+      PRIMARY KEY (item)
+    by_quantity_zone
+      quantity BIGINT NOT NULL
+      zone TEXT NOT NULL
+      carrier TEXT NOT NULL
+      PRIMARY KEY (quantity, zone)
+    by_price_quantity
+      price NUMERIC NOT NULL
+      quantity BIGINT NOT NULL
+      total NUMERIC NOT NULL
+      PRIMARY KEY (price, quantity)
+
+    """
+  with_tool(() => expect export_outline(input) == CommandResult { stdout: outline })
+}
+
+test "sql refuses pieces just as join does" with scenarios {
+  with_tool(() => {
+    write_file("in", furniture_orders())
+    expect run_command("split in out").exit_code == 0
+    (file, before, after, reason) = each(
+      ("by_zip.csv", "Dresden", "Leipzig", "checksum"),
+      ("by_zip.csv", "01067", "1067", "lacks the key"),
+      ("main.csv", ",C2", "", "expected 4 cells"),
+      ("schema.json", "by_item.csv", "../in", "can't have . or .."),
+      ("schema.json", "lookups", "others", "lookups"),
+    )
+    write_file("out/{file}", saved(file).replace(before, after))
+    refused = run_command(each("sql out", "sql out -o load.sql"))
+    expect refused == run_command("join out") and read_file("load.sql") is none
+    expect refused.exit_code == 1 and refused.stdout == "" and refused.stderr.contains(reason)
+  })
+}
+
+test "whatever fails, the script is whole or absent" with scenarios {
+  with_tool(() => {
+    expect run_command("split orders.csv out").exit_code == 0
+    check_all_or_nothing("sql out -o load.sql")
+  })
+}
