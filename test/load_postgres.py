@@ -1,0 +1,18 @@
+#!/usr/bin/env python3
+"""Loads the built program's scripts through psql. It needs a database that it may add a schema to:
+
+    DATABASE_URL=postgres://... stet test --scripts --script-env DATABASE_URL
+"""
+import os
+
+import loading
+
+if "DATABASE_URL" in os.environ:
+    database = loading.PostgreSQL(os.environ["DATABASE_URL"])
+    try:
+        loading.check_all(database)
+    finally:
+        database.clear()
+else:
+    with open(os.environ["SKIP_FILE"], "w", encoding="utf-8") as out:
+        out.write("DATABASE_URL doesn't name a PostgreSQL database")

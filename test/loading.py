@@ -1,0 +1,213 @@
+"""Gives the built program's scripts to a real database, and compares its view with the original.
+A cell is text, or none if it's missing."""
+import datetime
+import json
+import os
+import random
+import re
+import shutil
+import sqlite3
+import subprocess
+import time
+
+
+def succeed(*command, **options):
+    done = subprocess.run(command, capture_output=True, **options)
+    assert done.returncode == 0 and done.stderr == b"", (command, done.stderr[:500])
+    return done.stdout
+
+
+class SQLite:
+    def load(self):
+        if os.path.exists("loaded.db"):
+            os.remove("loaded.db")
+        with open("load.sql", "rb") as script:
+            succeed("sqlite3", "-bail", "-cmd", "PRAGMA foreign_keys = ON", "loaded.db", stdin=script)
+
+    def view(self):
+        database = sqlite3.connect("loaded.db")
+        found = database.execute("SELECT * FROM original ORDER BY 1")
+        names, rows = [column[0] for column in found.description], found.fetchall()
+        database.close()
+        return names, rows
+
+    def shown_name(self, name):
+        return name.replace("\r\n", "\n")
+
+    def shown(self, cell, kind):
+        return {"BIGINT": int, "NUMERIC": float}.get(kind, str)(cell)
+
+
+class PostgreSQL:
+    """Works in a schema of its own, in the database that the URL names."""
+
+    def __init__(self, url):
+        self.url, self.schema = url, f"tablesplit_test_{os.getpid()}"
+
+    def psql(self, *arguments, encoding="UTF8"):
+        options = f"-c search_path={self.schema} -c client_min_messages=warning"
+        options += " -c standard_conforming_strings=off -c statement_timeout=300s"
+        env = {**os.environ, "PGOPTIONS": options, "PGCLIENTENCODING": encoding}
+        return succeed("psql", "-XqAt", "-v", "ON_ERROR_STOP=1", *arguments, self.url, env=env)
+
+    def clear(self):
+        self.psql("-c", f"DROP SCHEMA IF EXISTS {self.schema} CASCADE")
+
+    def load(self):
+        self.clear()
+        self.psql("-c", f"CREATE SCHEMA {self.schema}", "-f", "load.sql", encoding="LATIN1")
+
+    def view(self):
+        query = "SELECT json_agg(attname ORDER BY attnum) FROM pg_attribute"
+        names = json.loads(self.psql("-c", query + " WHERE attrelid = 'original'::regclass"))
+        lines = self.psql("-c", "SELECT row_to_json(o.*) FROM original o").splitlines()
+        rows = [tuple(json.loads(line, parse_float=str, parse_int=str).values()) for line in lines]
+        return names, sorted(rows, key=lambda row: int(row[0]))
+
+    def shown_name(self, name):
+        return name
+
+    def shown(self, cell, kind):
+        return cell
+
+
+def model_type(cells):
+    """The ticket's rule, in its own words."""
+    values = {cell for cell in cells if cell is not None}
+    if not values:
+        return "TEXT"
+    if all(re.fullmatch(r"0|-?[1-9][0-9]*", v) and len(v) < 22 and -(2**63) <= int(v) < 2**63 for v in values):
+        return "BIGINT"
+    if all(re.fullmatch(r"(?!-[0.]*\Z)-?(0|[1-9][0-9]*)(\.[0-9]+)?", v) for v in values):
+        is_short = all(sum(map(str.isdigit, value)) <= 15 for value in values)
+        if is_short and len(set(map(float, values))) == len(values):
+            return "NUMERIC"
+    try:
+        is_date = all(datetime.date.fromisoformat(value).isoformat() == value for value in values)
+    except ValueError:
+        is_date = False
+    return "DATE" if is_date else "TEXT"
+
+
+def spelling(cell):
+    if cell is None:
+        return ""
+    return '"' + cell.replace('"', '""') + '"' if re.search(r'^\Z|[",\r\n]', cell) else cell
+
+
+def split(header, rows, *options, encoding="utf-8"):
+    shutil.rmtree("pieces", ignore_errors=True)
+    with open("in.csv", "w", newline="", encoding=encoding) as out:
+        out.writelines(",".join(map(spelling, row)) + "\n" for row in [header, *rows])
+    succeed(os.environ["PROGRAM"], "split", "-d", ",", *options, "in.csv", "pieces")
+
+
+def check_pieces(database, header, rows, names=None):
+    """Returns the outline, and how many seconds it took to read the view."""
+    if os.path.exists("load.sql"):
+        os.remove("load.sql")
+    outline = succeed(os.environ["PROGRAM"], "sql", "pieces", "-o", "load.sql").decode()
+    database.load()
+    start = time.monotonic()
+    found_names, found = database.view()
+    seconds = time.monotonic() - start
+
+    names = names or ["row_number", *header]
+    assert found_names == [database.shown_name(name) for name in names], found_names
+    kinds = ["BIGINT", *(model_type(row[column] for row in rows) for column in range(len(header)))]
+    for name, kind in zip(names, kinds):
+        assert f"\n  {name} {kind}" in outline, (name, kind, outline)
+    assert len(found) == len(rows), len(found)
+    for number, row in enumerate(rows):
+        cells = zip([str(number + 1), *row], kinds)
+        expected = tuple(None if cell is None else database.shown(cell, kind) for cell, kind in cells)
+        assert found[number] == expected, (found[number], expected)
+    return outline, seconds
+
+
+def check(database, header, rows, *options, names=None, encoding="utf-8"):
+    split(header, rows, *options, encoding=encoding)
+    return check_pieces(database, header, rows, names)[0]
+
+
+AWKWARD = [
+    "it's", '"', "back\\slash\\", "a\r\nb", "\r \r\r\n\n\r", "\r\n" * 1100, "x\n.quit\n", "x;\ngo\n/\n",
+    "\n\\.\n\\q\n", ":name :'name'", "$$ -- /*", "*/", "NULL", "\t ", "\x1a\x01", "Grüße", "\ufeff\uffff😀",
+]  # fmt: skip
+
+# Each has the value that stands in for a missing key, or a few that are nearly of one type.
+POOLS = [
+    ["", *AWKWARD],
+    ["0", "-1", "7", "9223372036854775807", "-9223372036854775808", "9223372036854775806"],
+    ["0", "19.90", "249.00", "-0.25", "0.00000000000001", "99999999999999.9", "123456789012345"],
+    ["0001-01-01", "9999-12-31", "2024-02-29", "1582-10-10", "0099-03-04"],
+    ["1.5", "1.50", "1", "1.0", "01", "-0", "1e3", "0.123456789012345", "2023-02-29", "2024-02-29"],
+]
+
+
+def generated_rows(rng):
+    """Each column is random, or follows one or two earlier ones."""
+    row_count, columns = rng.choice([1, 5, 80, 400, 400]), []
+    for _ in range(rng.randint(3, 12)):
+        pool = rng.sample(rng.choice(POOLS), rng.randint(2, 5)) + [None] * rng.randrange(2)
+        key = rng.sample(columns, min(len(columns), rng.choice([0, 0, 1, 2, 2])))
+        keys = zip(*key) if key else range(row_count)
+        chosen = {}
+        columns.append([chosen.setdefault(values, rng.choice(pool)) for values in keys])
+    return list(zip(*columns))
+
+
+def check_generated(database):
+    outlines = ""
+    for seed in range(120):
+        rows = generated_rows(random.Random(seed))
+        outlines += check(database, [f"c{column}" for column in range(len(rows[0]))], rows)
+    for key in [r"UNIQUE \(\w+\)", r"UNIQUE \(\w+, ", r"PRIMARY KEY \(\w+, ", r"FOREIGN KEY \(\w+, "]:
+        assert len(re.findall(key, outlines)) >= 3, key
+
+
+def check_values(database):
+    check(database, ["a"], [])
+    check(database, ["a"], [[None]] * 30_000)
+    check(database, ["a", "b"], [[value, value + " is repeated"] for value in AWKWARD] * 9)
+    check(database, ["Straße", "b"], [["Süd", "ÿ\x80"], [None, "\xa0"]] * 9, encoding="latin-1")
+
+
+def check_names(database):
+    staying = [name for name in AWKWARD if len(name) < 64] + ["order", "main", "original", "rowid", "oid", "XMAX"]
+    renamed = {name: name + "_2" for name in ["tableoid", "xmin", "cmin", "xmax", "cmax", "ctid", "True", "false"]}
+    renamed |= {"ORDER": "ORDER_2", "a\nb": "a\nb_2", "ü" * 40: "ü" * 31, "ü" * 41: "ü" * 30 + "_2"}
+    header = [*staying, *renamed, "row_number"]
+    names = ["row_number_2", *staying, *renamed.values(), "row_number"]
+    rows = [[f"{row % (2 + column % 5)}" * (1 + column) for column in range(len(header))] for row in range(60)]
+    assert "FOREIGN KEY" in check(database, header, rows, names=names)
+
+    # These tables have the names that another's index could get, and either may be created first.
+    for keys in [["a", "a_pkey", "a_key", "a_join", "a_a_key"], ["a_a_key", "a_join", "a_key", "a_pkey", "a"]]:
+        rng = random.Random(1)
+        rows = [[rng.choice([None, "1", "2"]) for _ in keys] for _ in range(300)]
+        rows = [row + [f"the label of {cell}" for cell in row] for row in rows]
+        outline = check(database, keys + [f"label_{key}" for key in keys], rows)
+        assert all(f"\nby_{key}\n" in outline for key in keys), outline
+
+
+def check_large(database, row_count):
+    """A tenth of each key is missing. A join that tried every pair of rows would take minutes."""
+    rng, rows = random.Random(1), []
+    for _ in range(row_count):
+        customer, shop, item = (rng.randrange(n) if rng.random() < 0.9 else -1 for n in (row_count // 10, 100, 200))
+        cells = [customer, f"Customer {customer // 2}", customer % 7001 - 1, f"Town number {customer % 7001 // 2}"]
+        cells += [shop, item, f"Price list {(shop * 7919 + item * 104729) % 997}"]
+        rows.append([None if cell == -1 else str(cell) for cell in cells])
+    header = ["customer", "name", "zip", "town", "shop", "item", "price"]
+    split(header, rows)
+    outline, seconds = check_pieces(database, header, rows)
+    assert all(f"UNIQUE ({key})" in outline for key in ["customer", "zip", "shop, item"]), outline
+    assert seconds < 40, seconds
+
+
+def check_all(database):
+    check_values(database)
+    check_names(database)
+    check_generated(database)
+    check_large(database, 300_000)
