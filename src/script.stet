@@ -1,5 +1,6 @@
 // Writes one script that both sqlite3 and psql can run.
 import ./database { Database, Field, SqlTable }
+import ./sql_names { Namespace }
 import ./sql_types { SqlType }
 
 // The reader's locale and settings mustn't change how PostgreSQL reads the values.
@@ -26,7 +27,7 @@ pub fn write(made: Database) -> Text {
     if own.has_missing_key() { out.add(create_index(own, namespace.add("{own.name}_join"))) }
   }
 
-  out.add(create_view(made))
+  out.add(create_view(made, edit namespace))
   out.add("\nCOMMIT;\n")
   out
 }
@@ -118,23 +119,36 @@ fn join_clause(lookup: SqlTable, sources: Sources) -> Text {
     if key.has_missing() { tests.push("({offered} IS NULL) = ({wanted} IS NULL)") }
   }
 
-  "LEFT JOIN {quoted(lookup.name)} ON {tests.join("\n  AND ")}\n"
+  "\nLEFT JOIN {quoted(lookup.name)} ON {tests.join("\n  AND ")}"
 }
 
-fn select_clause(columns: [Text], sources: Sources) -> Text {
+fn select(columns: [Text], sources: Sources, start: Str, joins: [Text]) -> Text {
   listed = columns.map(name => "{qualified(sources[name], name)} AS {quoted(name)}")
-  "SELECT\n  {listed.join(",\n  ")}\n"
+  "SELECT\n  {listed.join(",\n  ")}\nFROM {quoted(start)}{joins.join("")}"
 }
 
-fn create_view(made: Database) -> Text {
-  main = made.tables[0]
-  var sources = Map.of(main.fields, field => (field.name, main.name))
-  var joins = "FROM {quoted(main.name)}\n"
+// SQLite joins at most 64 tables at once.
+const lookups_per_step = 63
+
+// If there are too many tables for one join, each step's result is the next one's first table.
+fn create_view(made: Database, edit namespace: Namespace) -> Text {
+  var start = made.tables[0].name, steps = List<Text>()
+  var sources = Map.of(made.tables[0].fields, field => (field.name, start))
+  var joins = List<Text>()
   for lookup in made.tables[1..] {
-    joins += join_clause(lookup, sources)
+    if joins.size == lookups_per_step {
+      query = select(sources.keys(), sources, start, joins)
+      start = namespace.add("step_{steps.size + 1}")
+      steps.push("{quoted(start)} AS MATERIALIZED (\n{query}\n)")
+      sources = Map.of(sources.keys(), name => (name, start))
+      joins.clear()
+    }
+
+    joins.push(join_clause(lookup, sources))
     for field in lookup.fields[lookup.key_size..] { sources[field.name] = lookup.name }
   }
 
-  query = select_clause(made.view_columns, sources) + joins
-  "\nCREATE VIEW {quoted(database.view_name)} AS\n{query.trim_end()};\n"
+  earlier = if steps.is_empty() { "" } else { "WITH {steps.join(",\n")}\n" }
+  query = select(made.view_columns, sources, start, joins)
+  "\nCREATE VIEW {quoted(database.view_name)} AS\n{earlier}{query};\n"
 }

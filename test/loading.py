@@ -191,6 +191,15 @@ def check_names(database):
         assert all(f"\nby_{key}\n" in outline for key in keys), outline
 
 
+def check_many_tables(database, lookup_count, row_count=200):
+    """Each column of codes has a column of labels, which gets a table."""
+    rng = random.Random(1)
+    header = [f"{kind}{number}" for number in range(lookup_count) for kind in ["code", "label"]]
+    choices = [(None, "no code was given"), ("0", "the first of them"), ("1", "the second of them")]
+    rows = [[cell for _ in range(lookup_count) for cell in rng.choice(choices)] for _ in range(row_count)]
+    assert check(database, header, rows, "--no-pairs").count("UNIQUE") == lookup_count
+
+
 def check_large(database, row_count):
     """A tenth of each key is missing. A join that tried every pair of rows would take minutes."""
     rng, rows = random.Random(1), []
@@ -210,4 +219,6 @@ def check_all(database):
     check_values(database)
     check_names(database)
     check_generated(database)
+    for lookup_count in [63, 64, 130]:
+        check_many_tables(database, lookup_count)
     check_large(database, 300_000)
