@@ -3,13 +3,16 @@ import ./database { Database, Field, SqlTable }
 import ./sql_names { Namespace }
 import ./sql_types { SqlType }
 
+// PostgreSQL nests comments, and runs the rest of a line that starts like this. SQLite skips it.
+const only_postgres = "/* /* */ -- */"
+
 // The reader's locale and settings mustn't change how PostgreSQL reads the values.
-const opening = """
+const opening: Text = """
   BEGIN;
 
-  -- Only PostgreSQL nests comments, so SQLite skips these two settings.
-  /* /* */ -- */ SET LOCAL client_encoding = 'UTF8';
-  /* /* */ -- */ SET LOCAL standard_conforming_strings = on;
+  -- Only PostgreSQL nests comments, so SQLite skips the lines that start with them.
+  {only_postgres} SET LOCAL client_encoding = 'UTF8';
+  {only_postgres} SET LOCAL standard_conforming_strings = on;
 
   """
 
@@ -25,6 +28,9 @@ pub fn write(made: Database) -> Text {
     out.add(create_table(made, own, namespace.add("{own.name}_key")))
     add_rows(edit out, own)
     if own.has_missing_key() { out.add(create_index(own, namespace.add("{own.name}_join"))) }
+
+    // Without statistics, PostgreSQL expects each join on a missing key to multiply the rows.
+    out.add("{only_postgres} ANALYZE {quoted(own.name)};\n")
   }
 
   out.add(create_view(made, edit namespace))

@@ -16,6 +16,7 @@ test "a script makes each table before those that reference it, and then the vie
     (80331,'L''Aquila'),
     (NULL,'');
     CREATE INDEX "by_zip_join" ON "by_zip" (coalesce("zip", 0));
+    /* /* */ -- */ ANALYZE "by_zip";
 
     CREATE TABLE "main" (
       "row_number" BIGINT NOT NULL,
@@ -26,6 +27,7 @@ test "a script makes each table before those that reference it, and then the vie
     INSERT INTO "main" VALUES
     (1,80331),
     (2,NULL);
+    /* /* */ -- */ ANALYZE "main";
 
     CREATE VIEW "original" AS
     SELECT
