@@ -21,6 +21,9 @@ pub data SqlTable { name: Text, fields: List<Field>, key_size: Size, references:
 // names of the tables and the view.
 pub data Database { tables: List<SqlTable>, view_columns: List<Text>, namespace: Namespace }
 
+// Why there's no script for pieces that the join accepts.
+pub data Refusal { reason: Text }
+
 pub fn Field.value(self, row: Int) -> Str? {
   if @values[@codes[row]] is some(text) { text } else { none }
 }

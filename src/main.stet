@@ -222,6 +222,7 @@ fn main() -> u8 {
     message = match e {
       Failure(failure) => failure.message
       join.Damage(damage) => "{damage}"
+      database.Refusal(refused) => refused.reason
       io.Error(failure) => "{failure}"
     }
 

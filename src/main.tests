@@ -692,6 +692,16 @@ test "sql refuses pieces just as join does" with scenarios {
   })
 }
 
+test "sql prints and saves nothing if a database couldn't hold the pieces" with scenarios {
+  with_tool(() => {
+    write_file("in", "id,note\n1,fine\n2,a\u{0}b\n")
+    expect run_command("split in pieces").exit_code == 0
+    expect run_command(each("sql pieces", "sql pieces -o load.sql"))
+      == refusal("the column note has a NUL byte, which PostgreSQL can't hold")
+    expect read_file("load.sql") is none
+  })
+}
+
 test "whatever fails, the script is whole or absent" with scenarios {
   with_tool(() => {
     expect run_command("split orders.csv out").exit_code == 0

@@ -1,4 +1,5 @@
 // Writes one script that both sqlite3 and psql can run.
+import ./capacity
 import ./database { Database, Field, SqlTable }
 import ./sql_names { Namespace }
 import ./sql_types { SqlType }
@@ -20,6 +21,7 @@ const opening: Text = """
 const statement_bytes = 1 << 16
 
 pub fn write(made: Database) -> Text {
+  capacity.check(made)
   var out: Text = opening, namespace = copy made.namespace
 
   // A table comes after those that it references, so that every key holds all along.

@@ -1,5 +1,6 @@
 """Gives the built program's scripts to a real database, and compares its view with the original.
 A cell is text, or none if it's missing."""
+import bisect
 import datetime
 import json
 import os
@@ -7,6 +8,7 @@ import random
 import re
 import shutil
 import sqlite3
+import string
 import subprocess
 import time
 
@@ -200,6 +202,37 @@ def check_many_tables(database, lookup_count, row_count=200):
     assert check(database, header, rows, "--no-pairs").count("UNIQUE") == lookup_count
 
 
+def is_accepted(header, rows):
+    split(header, rows, "--no-pairs")
+    done = subprocess.run([os.environ["PROGRAM"], "sql", "pieces"], capture_output=True)
+    assert done.returncode == 0 or (done.returncode == 1 and b"the limit for" in done.stderr), done.stderr
+    return done.returncode == 0
+
+
+def largest_accepted(make, limit):
+    """`make` returns a header and rows of the size that it's given."""
+    return bisect.bisect_left(range(1, limit), True, key=lambda size: not is_accepted(*make(size)))
+
+
+def check_limits(database):
+    """The widest rows and the longest key that get a script have to load."""
+    rng = random.Random(1)
+    noise = "".join(rng.choices(string.ascii_letters + string.digits, k=3000))
+    kinds = ["x", "7", "2024-02-29", "10000.0001", "-1234567.12345678", noise[:23], noise[:24], noise[:200]]
+    kinds += ["x" * 40, "abcdefghij" * 9, "abcdefghijklm" * 9, "ü" * 12]
+    for pool in [[kind] for kind in kinds] + [rng.sample(kinds, 3) + [None] for _ in range(6)]:
+        cells = rng.choices(pool, k=1700)
+        make = lambda width: ([f"c{column}" for column in range(width)], [cells[:width]])
+        width = largest_accepted(make, len(cells))
+        assert 338 <= width <= 1599, width
+        check(database, *make(width), "--no-pairs")
+
+    labels = ["the first label" * 300, "the second label" * 300]
+    make = lambda size: (["a", "b"], [[noise[:size], labels[0]], [None, labels[1]], ["x", labels[1]]] * 5)
+    assert largest_accepted(make, len(noise)) == 2692
+    assert "UNIQUE (a)" in check(database, *make(2692))
+
+
 def check_large(database, row_count):
     """A tenth of each key is missing. A join that tried every pair of rows would take minutes."""
     rng, rows = random.Random(1), []
@@ -221,4 +254,5 @@ def check_all(database):
     check_generated(database)
     for lookup_count in [63, 64, 130]:
         check_many_tables(database, lookup_count)
+    check_limits(database)
     check_large(database, 300_000)
