@@ -19,6 +19,11 @@ pub fn check(made: Database) {
     fail too_large("there are {(width - 1).with_commas()} columns", max_columns - 1)
   }
 
+  // Each table holds some locks until the commit. Only pieces made by hand can be this many.
+  if made.tables.size > max_columns {
+    fail too_large("there are {made.tables.size.with_commas()} tables", max_columns)
+  }
+
   for own in made.tables {
     for field in own.fields { check_text(field) }
     check_keys(own)

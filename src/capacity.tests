@@ -31,6 +31,11 @@ test "the view has room for 1,599 columns, whichever tables they're in" {
     == "there are 1,600 columns, and the limit for PostgreSQL is 1,599"
 }
 
+test "tables that are nothing but a key count too" {
+  expect refusal_of("a\n1\n", List.filled(1600, Lookup { key: [0], moved: [] }))
+    == "there are 1,601 tables, and the limit for PostgreSQL is 1,600"
+}
+
 // Except for the last, PostgreSQL 15 loaded each of these, and refused it with one more column.
 test "a row has to fit in a page" {
   (cell, width) = each(

@@ -48,7 +48,9 @@ pub fn from_pieces(files: Files) -> Database {
   pieces = read_pieces(files, described)
   homes = find_homes(pieces)
 
-  labels = described.original.columns
+  // A piece may have been given a column that the original doesn't have.
+  shown = described.original.columns
+  labels = Set.of(shown + homes.keys()).keys()
   var columns = Namespace()
   column_names = columns.add_all(labels)
   row_number = columns.add("row_number")
@@ -56,11 +58,17 @@ pub fn from_pieces(files: Files) -> Database {
     (labels[position], choose_reading(pieces, labels[position], column_names[position]))
   }))
 
+  check_encodings(files, described, readings)
+
   var namespace = Namespace()
   _ = namespace.add(view_name)
   table_names = namespace.add_all(pieces.map(piece => piece.file.cut_last('.').0))
   var made = List<SqlTable>()
   for position, piece in pieces {
+    if not sql_names.can_name_table(table_names[position]) {
+      fail Refusal { reason: "{piece.file}: a table can't have this name, so rename the file" }
+    }
+
     var fields = piece.fields(readings)
     if position == 0 {
       fields.insert(0, row_numbers(row_number, piece.contents.row_count()))
@@ -74,7 +82,12 @@ pub fn from_pieces(files: Files) -> Database {
     })
   }
 
-  Database { tables: made, view_columns: [row_number] + column_names, namespace }
+  // The join has found the keys that main refers to, but not those of a row that nothing uses.
+  for own in made[1..] {
+    for target in own.references { check_reference(own, made[target]) }
+  }
+
+  Database { tables: made, view_columns: [row_number] + column_names[..shown.size], namespace }
 }
 
 fn read_pieces(files: Files, described: Schema) -> List<Piece> {
@@ -97,7 +110,17 @@ fn read_piece(files: Files, file: Str, key: [Text], others: [Text], dialect: Dia
 fn find_homes(pieces: [Piece]) -> Map<Text, Size> {
   var homes = Map<Text, Size>()
   for position, piece in pieces {
-    for label in piece.labels[piece.key_size..] { homes[label] = position }
+    for at, label in piece.labels {
+      is_repeated = if at < piece.key_size {
+        piece.labels[..at].has(label)
+      } else {
+        homes.put(label, position) is not none
+      }
+
+      if is_repeated {
+        fail Refusal { reason: "{piece.file}: a second column is called {label}" }
+      }
+    }
   }
 
   homes
@@ -127,6 +150,19 @@ fn choose_reading(pieces: [Piece], label: Str, name: Str) -> Reading {
   Reading { name, sql_type: sql_types.type_of(values), is_latin1 }
 }
 
+// A row that was added to a piece mustn't change how the original's own values are read.
+fn check_encodings(files: Files, described: Schema, readings: Map<Text, Reading>) {
+  if described.lookups.is_empty() or not readings.any((_, reading) => reading.is_latin1) { return }
+  for position, column in join.original_table(files, described).columns {
+    label = described.original.columns[position]
+    if readings[label].is_latin1
+        and column.codes.all(code => column.spellings[code].utf8() is not none)
+        and column.codes.any(code => not column.spellings[code].is_ascii()) {
+      fail Refusal { reason: "the column {label} is UTF-8, but a row that was added to it isn't" }
+    }
+  }
+}
+
 fn decode(dialect: Dialect, spelling: [u8], is_latin1: Bool) -> Text? {
   :text(bytes) = dialect.value(spelling) else return none
   if is_latin1 { names.from_latin1(bytes) } else { bytes.utf8() else panic("its column is UTF-8") }
@@ -144,6 +180,23 @@ fn Piece.fields(self, readings: Map<Text, Reading>) -> List<Field> {
 fn row_numbers(name: Str, row_count: Size) -> Field {
   values = List<Text?>.filled_by(row_count, row => "{row + 1}")
   Field { name, sql_type: :bigint, values, codes: List.filled_by(row_count, row => Code(row)) }
+}
+
+fn check_reference(own: SqlTable, target: SqlTable) {
+  offered = Set.of(List.filled_by(target.row_count(), row => {
+    target.key().map(field => field.value(row))
+  }))
+
+  positions = target.key().map(key => {
+    own.fields.find_where(field => field.name == key.name) else panic("it references that key")
+  })
+
+  for row in 0..own.row_count() {
+    wanted = positions.map(position => own.fields[position].value(row))
+    if wanted.all(value => value is not none) and not offered.has(wanted) {
+      fail Refusal { reason: "row {row + 1} of {own.name} has a key that {target.name} lacks" }
+    }
+  }
 }
 
 // A column's type and constraint, as SQL writes them.

@@ -84,3 +84,82 @@ test "the tables join to the original's values, if a NULL key matches a NULL" (s
     expect made.view_columns.map(name => known[name]) == expected
   }
 }
+
+// The join accepts each of the changes that the tests below make to these.
+fn customers() -> Files {
+  lookups = [Lookup { key: [0], moved: [1] }, Lookup { key: [1], moved: [2] }]
+  folders.planned("id,zip,city\n1,80,München\n2,90,Fürth\n", lookups)
+}
+
+fn changed(take files: Files, file: Str, before: [u8], after: [u8]) -> Files {
+  files[file] = files[file].replace(before, after)
+  files
+}
+
+fn renamed(file: Str) -> Files {
+  var files = changed(customers(), "schema.json", "by_zip.csv", file.replace("\n", `\n`))
+  files[file] = customers()["by_zip.csv"]
+  files
+}
+
+test "what the join doesn't check in schema.json isn't believed" {
+  (before, after) = each(
+    (`"has_missing": false`, `"has_missing": true`),
+    (`"referenced_by": "by_id.csv"`, `"referenced_by": "main.csv"`),
+    (`"rows": 2`, `"rows": 1`),
+  )
+  files = changed(customers(), "schema.json", before, after)
+  expect files != customers() and from_pieces(files).tables == from_pieces(customers()).tables
+}
+
+test "a row that was added is loaded, and counts toward a type everywhere" {
+  made = from_pieces(changed(customers(), "by_id.csv", "2,90\n", "2,90\nx,\n,80\n"))
+  expect made.tables[1].rows() == [["1", "80"], ["2", "90"], ["x", none], [none, "80"]]
+  expect made.outline().contains("  id TEXT NOT NULL\n  PRIMARY KEY (row_number)\n")
+  expect made.outline().contains("by_id\n  id TEXT\n  zip BIGINT\n  UNIQUE (id)\n")
+}
+
+test "a row that was added can't break a foreign key, or change an encoding" {
+  expect from_pieces(changed(customers(), "by_id.csv", "2,90\n", "2,90\n3,70\n")) fails Refusal {
+    reason: "row 3 of by_id has a key that by_zip lacks",
+  }
+
+  expect from_pieces(changed(customers(), "by_zip.csv", "90,", concat([
+    "50,K",
+    [0xf6],
+    "ln\n90,",
+  ]))) fails Refusal { reason: "the column city is UTF-8, but a row that was added to it isn't" }
+  expect from_pieces(changed(customers(), "by_zip.csv", "90,", concat([
+    [0xf6],
+    ",Ulm\n90,",
+  ]))) succeeds
+}
+
+fn with_column(label: Str) -> Files {
+  files = changed(customers(), "by_id.csv", "\n", ",more\n")
+  changed(files, "schema.json", "\"zip\"\n      ]", "\"zip\", \"{label}\"]")
+}
+
+test "a column that was added is in its table, but not in the view" {
+  made = from_pieces(with_column("CITY"))
+  expect made.tables[1].fields.map(field => field.name) == ["id", "zip", "CITY_2"]
+  expect made.view_columns == ["row_number", "id", "zip", "city"]
+  expect from_pieces(with_column("city")) fails Refusal {
+    reason: "by_zip.csv: a second column is called city",
+  }
+}
+
+test "a key can't have one column twice" {
+  expect from_pieces(folders.planned("a,b\n1,2\n", [
+    Lookup { key: [0, 0], moved: [1] },
+  ])) fails Refusal { reason: "by_a_a.csv: a second column is called a" }
+}
+
+test "a piece that was renamed doesn't take a name that's in use" {
+  expect from_pieces(renamed("Original.csv")).tables[2].name == "Original_2"
+  expect from_pieces(renamed("MAIN.txt")).tables[2].name == "MAIN_2"
+  expect from_pieces(renamed("zip.codes.csv")).tables[2].name == "zip.codes"
+  expect from_pieces(
+    renamed(each("pg_class.csv", "SQLite_x.csv", "sqlite.csv", "a\nb.csv"))
+  ) fails Refusal { .. }
+}

@@ -50,6 +50,16 @@ spec fn has_rows(joined: Joined, row_count: Int) -> Bool {
 }
 
 fn join_tables(files: Files, described: Schema) -> List<u8> {
+  original_table(files, described).write_document(described.original.layout) else fail Damage {
+    file: described.main.file,
+    problem: "it has another number of rows than the original",
+  }
+}
+
+// This isn't compared with the checksum, as what `rebuild` returns is.
+pub fn original_table(files: Files, described: Schema) -> Table {
+  from files, described
+
   dialect = described.dialect()
   main = read_piece(files, described.main.file, described.main.columns.size, dialect)
   var joined = Joined()
@@ -70,10 +80,7 @@ fn join_tables(files: Files, described: Schema) -> List<u8> {
   }
 
   if columns.is_empty() { fail bad_schema("the original has no columns") }
-  Table { dialect, columns }.write_document(described.original.layout) else fail Damage {
-    file: described.main.file,
-    problem: "it has another number of rows than the original",
-  }
+  Table { dialect, columns }
 }
 
 pub fn read_piece(files: Files, name: Str, width: Size, dialect: Dialect) -> Table {

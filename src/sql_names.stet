@@ -18,6 +18,12 @@ fn is_legal(name: Str) -> Bool {
 // All that SQLite can tell of a name. It ignores ASCII case, and its shell reads CR LF as LF.
 fn folded(name: Str) -> Text { name.lower_ascii().replace("\r\n", "\n") }
 
+// Each database keeps a prefix for its own tables, which no ending mends, and an index's name adds
+// an underscore to its table's. A line break would end one of the script's comments.
+pub fn can_name_table(name: Str) -> Bool {
+  name.cut('_').0.lower_ascii() is not ("pg" | "sqlite") and not name.has('\n')
+}
+
 // The names that have been given out, among a table's columns or among a database's tables.
 pub type Namespace { taken: Set<Text> = Set() }
 

@@ -202,6 +202,22 @@ def check_many_tables(database, lookup_count, row_count=200):
     assert check(database, header, rows, "--no-pairs").count("UNIQUE") == lookup_count
 
 
+def check_edited(database):
+    """The join accepts rows that nothing uses, and a description that's wrong about its keys."""
+    header = ["zip", "city"]
+    rows = [["80331", "München (Altstadt)"], ["0", "Nirgendwo am See"], [None, "no address given"]] * 9
+    split(header, rows)
+    with open("pieces/by_zip.csv", "a", encoding="utf-8") as piece:
+        piece.write("90402,\n")
+    with open("pieces/schema.json", encoding="utf-8") as file:
+        description = json.load(file)
+    description["lookups"][0]["key"][0] |= {"has_missing": False, "referenced_by": "by_zip.csv"}
+    with open("pieces/schema.json", "w", encoding="utf-8") as file:
+        json.dump(description, file)
+    outline, _ = check_pieces(database, header, rows)
+    assert outline.endswith("REFERENCES by_zip\nby_zip\n  zip BIGINT\n  city TEXT\n  UNIQUE (zip)\n"), outline
+
+
 def is_accepted(header, rows):
     split(header, rows, "--no-pairs")
     done = subprocess.run([os.environ["PROGRAM"], "sql", "pieces"], capture_output=True)
@@ -254,5 +270,6 @@ def check_all(database):
     check_generated(database)
     for lookup_count in [63, 64, 130]:
         check_many_tables(database, lookup_count)
+    check_edited(database)
     check_limits(database)
     check_large(database, 300_000)
