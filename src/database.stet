@@ -43,6 +43,8 @@ data Piece { file: Text, labels: List<Text>, key_size: Size, contents: Table }
 data Reading { name: Text, sql_type: SqlType, is_latin1: Bool }
 
 pub fn from_pieces(files: Files) -> Database {
+  claim if succeeds { join.rebuild(files) succeeds }
+
   _ = join.rebuild(files)
   described = join.read_schema(files[schema.file_name])
   pieces = read_pieces(files, described)

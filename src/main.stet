@@ -187,6 +187,28 @@ fn join_folder(path: Path, out: Path?) {
 }
 
 fn export_folder(path: Path, out: Path?) {
+  // A script is only made from the folder that the user named, and only if the join accepts that.
+  claim before database.from_pieces(given) {
+    any read_folder(from) returned files { from == path and identical(files, given) }
+  }
+
+  claim before script.write(given) {
+    any database.from_pieces(_) returned made { identical(made, given) }
+  }
+
+  // Nothing is printed or saved until the whole script has been made, and an outline comes last.
+  claim before io.save_new(_, contents, _) {
+    any script.write(_) returned text { contents == text.bytes }
+  }
+
+  claim before io.with_stdout(_) {
+    script.write returned _ and (out is none or io.save_new returned _)
+  }
+
+  claim if succeeds and out is none {
+    any script.write(_) returned text { io.printed() == text.bytes }
+  }
+
   made = database.from_pieces(read_folder(path))
   text = script.write(made)
   if out is some(file) {

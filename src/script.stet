@@ -21,6 +21,8 @@ const opening: Text = """
 const statement_bytes = 1 << 16
 
 pub fn write(made: Database) -> Text {
+  claim if succeeds { capacity.check(made) succeeds }
+
   capacity.check(made)
   var out: Text = opening, namespace = copy made.namespace
 

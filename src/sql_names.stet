@@ -30,10 +30,22 @@ pub type Namespace { taken: Set<Text> = Set() }
 pub fn Namespace.new() -> Namespace { Namespace {} }
 
 // Takes this name if it's legal and free.
-fn Namespace.keep(edit self, name: Str) -> Bool { is_legal(name) and @taken.add(folded(name)) }
+fn Namespace.keep(edit self, name: Str) -> Bool {
+  claim result == (is_legal(name) and not (old @taken).has(folded(name)))
+  claim every other: Text {
+    @taken.has(other) == ((old @taken).has(other) or (result and other == folded(name)))
+  }
+
+  is_legal(name) and @taken.add(folded(name))
+}
 
 // Takes this name, or else the first of name_2, name_3 and so on that's free, each cut to fit.
 pub fn Namespace.add(edit self, wanted: Str) -> Text {
+  claim is_legal(result) and not (old @taken).has(folded(result))
+  claim every other: Text {
+    @taken.has(other) == ((old @taken).has(other) or other == folded(result))
+  }
+
   var name: Text = wanted.first_bytes(max_bytes), number = 1
   while not @keep(name) {
     number += 1
@@ -46,11 +58,73 @@ pub fn Namespace.add(edit self, wanted: Str) -> Text {
 
 // The names that can stay are taken first, so that one that's made up avoids the later ones too.
 pub fn Namespace.add_all(edit self, wanted: [Text]) -> List<Text> {
-  var stays = List<Bool>(), names = List<Text>()
-  for name in wanted { stays.push(@keep(name)) }
+  claim result.size == wanted.size and every name in result {
+    is_legal(name) and @taken.has(folded(name)) and not (old @taken).has(folded(name))
+  }
+
+  // Neither database can take two of them for one.
+  claim every a, name in result {
+    1 <= name.size <= 63 and every b in 0..a { name.lower_ascii() != result[b].lower_ascii() }
+  }
+
+  // A name is only changed if it has to be.
+  claim every a, name in wanted {
+    if may_stay(old self, wanted, a) { result[a] == name }
+  }
+
+  var stays = List<Bool>()
   for position, name in wanted {
-    names.push(if stays[position] { name } else { @add(name) })
+    invariant @holds(old self, wanted, stays, 0)
+    invariant every other in @taken {
+      (old @taken).has(other) or any b in 0..position { folded(wanted[b]) == other }
+    }
+
+    invariant every a in 0..position {
+      if may_stay(old self, wanted, a) { stays[a] }
+    }
+
+    stays.push(@keep(name))
+  }
+
+  var names = copy wanted
+  for position, name in wanted {
+    invariant names.size == wanted.size and @holds(old self, names, stays, position)
+    invariant every a in 0..wanted.size {
+      if stays[a] { names[a] == wanted[a] }
+    }
+
+    if not stays[position] { names[position] = @add(name) }
   }
 
   names
+}
+
+spec fn may_stay(before: Namespace, wanted: [Text], position: Int) -> Bool {
+  wanted.get(position) is some(name)
+    and is_legal(name)
+    and not before.taken.has(folded(name))
+    and every b in 0..position { folded(wanted[b]) != folded(name) }
+}
+
+// The names that stay, and all of the first `settled`, have each been taken just once since
+// `before`.
+spec fn Namespace.holds(
+  self,
+  before: Namespace,
+  names: [Text],
+  stays: [Bool],
+  settled: Int,
+) -> Bool {
+  stays.size <= names.size
+    and (every other in before.taken { @taken.has(other) })
+    and every a in 0..stays.size {
+      if stays[a] or a < settled {
+        is_legal(names[a])
+          and @taken.has(folded(names[a]))
+          and not before.taken.has(folded(names[a]))
+          and every b in 0..a {
+            if stays[b] or b < settled { folded(names[a]) != folded(names[b]) }
+          }
+      }
+    }
 }
