@@ -74,7 +74,6 @@ pub fn Namespace.add_all(edit self, wanted: [Text]) -> List<Text> {
 
   var stays = List<Bool>()
   for position, name in wanted {
-    invariant @holds(old self, wanted, stays, 0)
     invariant every other in @taken {
       (old @taken).has(other) or any b in 0..position { folded(wanted[b]) == other }
     }
@@ -89,9 +88,6 @@ pub fn Namespace.add_all(edit self, wanted: [Text]) -> List<Text> {
   var names = copy wanted
   for position, name in wanted {
     invariant names.size == wanted.size and @holds(old self, names, stays, position)
-    invariant every a in 0..wanted.size {
-      if stays[a] { names[a] == wanted[a] }
-    }
 
     if not stays[position] { names[position] = @add(name) }
   }
