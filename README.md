@@ -7,6 +7,7 @@ file into smaller linked tables that rebuild it byte for byte.
     tmp/tablesplit analyze examples/orders.csv
     tmp/tablesplit split examples/orders.csv tmp/pieces
     tmp/tablesplit join tmp/pieces | cmp - examples/orders.csv
+    tmp/tablesplit sql tmp/pieces | sqlite3 tmp/orders.db
 
 **analyze** prints the splits that save the most, the dependencies, and the rows that spoil some:
 
@@ -31,6 +32,25 @@ in. A missing value is written as nothing and an empty one as `""`, as in Postgr
 
 **join** prints the original, or saves it as a new file with `--out FILE`.
 
+**sql** prints one script that creates and fills the tables in an empty database, through `sqlite3`
+or `psql`, in one transaction. `--out FILE` saves it as a new file, and prints an outline of the
+tables, their types and their keys. Read the rows from the view `original`, in the order of
+`row_number`. It keeps the rows whose key is missing, which a plain join loses.
+
+A missing value is NULL, and a column that isn't all UTF-8 is read as Latin-1. A column's type is the
+first that fits all its values:
+
+| Type | Values |
+|-|-|
+| BIGINT | Whole numbers that fit in 64 signed bits |
+| NUMERIC | Numbers of at most 15 digits, if none is written in two ways. SQLite may show `1.50` as `1.5` |
+| DATE | Real dates as `YYYY-MM-DD` |
+| TEXT | Anything else, such as `01067`, `+1`, `1e3` or `-0` |
+
+A table's key is its PRIMARY KEY, or UNIQUE if it has a missing value. The table that references it
+has a FOREIGN KEY, unless it's a pair that's referenced from two tables. A name that's illegal, or
+matches an earlier one but for ASCII case, gets `_2`, `_3` and so on. One over 63 bytes is shortened.
+
 | Option of `analyze` and `split` | |
 |-|-|
 | `-d`, `--delimiter` | One character, or `tab`. Otherwise it's guessed from comma, semicolon, tab and bar |
@@ -39,13 +59,18 @@ in. A missing value is written as nothing and an empty one as `""`, as in Postgr
 | `--no-pairs` | Only single columns are tried as keys, which is much faster on a very wide file. The output says so |
 | `--max-exceptions N` | Lists dependencies that up to N rows spoil. The default is 1% of the rows, from 1 to 100. It never affects the splits |
 
-The exit code is 1 if a file is damaged or can't be read or written, and 2 for a wrong command line.
+The exit code is 1 if a file is damaged or can't be read or written, or if a database couldn't hold
+the pieces. It's 2 for a wrong command line.
 
 The file is held in memory. On four cores, splitting a million rows of 21 columns (190 MB) took
 5 seconds and 650 MB, and a million of 100 columns (360 MB) took 35 seconds and 2 GB. Pairs cost
 much more in a very wide file: 2,000 rows of 1,000 columns took 33 seconds and 1 GB, and a tenth of
 a second with `--no-pairs`. Where there are too many ways to split a file to rule them all out, the
 best that was found is used, and the output says so.
+
+For a million rows of 14 columns in seven tables, `sql` took a second. SQLite loaded the script in 4
+seconds and read the view in 5, and PostgreSQL took 26 and 2. With 100 columns in 49 tables, reading
+took 18 and 13 seconds. A 355 MB file with no repeated value needed 2.4 GB to make its script.
 
 ## Limits
 - Slips with less evidence than the rules ask for aren't listed, whatever `--max-exceptions` says.
@@ -58,6 +83,21 @@ best that was found is used, and the output says so.
   got a report of 450 MB.
 - schema.json grows when line endings keep changing. Six million rows (59 MB) that alternate LF and
   CR LF got 414 MB of it.
+- The script needs SQLite 3.35 or PostgreSQL 12, or later. It was tried in 3.40 and 15.
+- The `sqlite3` shell turns CR LF in a column's name into LF. Values keep theirs.
+
+`sql` refuses what `join` refuses, and also these, which PostgreSQL can't be relied on to hold:
+- A NUL byte in a value or a name.
+- More than 1,599 columns, or more than 1,600 tables.
+- A key of more than 2,692 bytes of UTF-8, or a few less for a pair, even if it would compress.
+- A row of one table that may not fit in a page of 8,160 bytes. 300 columns always fit, and so do
+  about 1,000 BIGINTs or 450 long texts. Very repetitive texts are counted at their worst, and stop
+  at 338.
+- More than 250 MB in the longest values of all the columns together.
+
+Of pieces that were edited but still join, it refuses an added row that breaks a foreign key or isn't
+UTF-8 like its column, two columns with one name, and a file whose name starts with the word `pg` or
+`sqlite`, as in pg_class.csv, or has a line feed.
 
 ## How sure is it?
 
@@ -84,6 +124,11 @@ run that crashes. Cutting the file into cells, and putting the results into word
 - The join gives every row, in order, the lookup row that has its key's values. That step refuses
   just if a key or its column is absent, or a key occurs twice.
 - No two columns get one name, and a heading always names the first column that has it.
+- `sql` prints and saves nothing unless the folder has passed all of `join`'s checks, and the check
+  against PostgreSQL's limits. That this last check is strict enough is only tested.
+- The step that names a script's columns and tables gives names of 1 to 63 bytes that differ even
+  without ASCII case, and keeps each legal name that's free and matches no earlier one. Which names
+  are legal, and writing them into the script, are only tested.
 - `analyze` changes no file. The other commands only write by two calls of Stet's library, which
   aren't told to replace anything.
 
@@ -100,6 +145,12 @@ run that crashes. Cutting the file into cells, and putting the results into word
 - The saved tables hold the right cells, and schema.json and the summary are true of them, on
   generated files of up to ten columns.
 - Reading and writing keep every byte. A file of 300,000 rows is also joined again by SQLite.
+- Scripts load through `sqlite3` and `psql` with every key enforced, their types follow a model of
+  the rules, and the view has the original's values. That's on generated files, awkward names and
+  values, 131 tables, 300,000 rows with missing keys, and the widest rows and longest key that are
+  accepted. The limit of 250 MB was only tried by hand.
+- PostgreSQL is left out of those tests, and so of the gate, unless you give them a database:
+  `DATABASE_URL=postgres://… stet test --scripts --script-env DATABASE_URL`.
 - Nothing is overwritten, and a kill, a power loss or a failing disk leaves a whole result or none.
 
 NOTES.md has the open questions, and the smaller rules.
