@@ -150,7 +150,7 @@ run that crashes. Cutting the file into cells, and putting the results into word
   values, 131 tables, 300,000 rows with missing keys, and the widest rows and longest key that are
   accepted. The limit of 250 MB was only tried by hand.
 - PostgreSQL is left out of those tests, and so of the gate, unless you give them a database:
-  `DATABASE_URL=postgres://… stet test --scripts --script-env DATABASE_URL`.
+  `GATE_DATABASE_URL=postgres://… stet test --scripts`.
 - Nothing is overwritten, and a kill, a power loss or a failing disk leaves a whole result or none.
 
 NOTES.md has the open questions, and the smaller rules.

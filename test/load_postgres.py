@@ -1,7 +1,7 @@
 #!/usr/bin/env python3
 """Loads the built program's scripts through psql. It needs a database that it may add a schema to:
 
-    DATABASE_URL=postgres://... stet test --scripts --script-env DATABASE_URL
+    GATE_DATABASE_URL=postgres://... stet test --scripts
 """
 import os
 
@@ -15,4 +15,4 @@ if "DATABASE_URL" in os.environ:
         database.clear()
 else:
     with open(os.environ["SKIP_FILE"], "w", encoding="utf-8") as out:
-        out.write("DATABASE_URL doesn't name a PostgreSQL database")
+        out.write("GATE_DATABASE_URL doesn't name a PostgreSQL database")
