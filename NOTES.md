@@ -1,10 +1,11 @@
 # Notes
 
 ## Open questions
-- Should a column called `true` or `false`, in any case, keep its name? SQLite renames such a column
-  of a view to `column2` or the like, however it's quoted. So `sql` counts it as illegal, and it
-  becomes `true_2` everywhere.
-- Does `XMIN` match an earlier `xmin`, which has become `xmin_2`? For now it doesn't, and stays.
+- What should `sql --null` do if it makes two keys of a table the same, and their rows differ? Say
+  `-998` is "refused" and `-999` is "not asked", or `NA` and a missing key have different labels.
+  Both keys would be NULL, so the view would repeat rows or give them the wrong label, against
+  rule 10. For now it refuses. Loading them would take a column that the original doesn't have, or
+  giving up that split.
 
 ## Rules that must always hold
 1. Joining the pieces gives me my file back byte for byte: every row, in order, duplicates included.
@@ -23,8 +24,9 @@
    for byte.
 10. Any script that I'm given loads in SQLite and in PostgreSQL, even with every key enforced. Its
     view, ordered by `row_number`, has every original row once, duplicates included, with no value
-    changed. SQLite may show `1.50` as `1.5`.
+    changed but as rule 12 says. SQLite may show `1.50` as `1.5`.
 11. I never get a script from pieces that `join` would refuse.
+12. In a script made with `--null`, the cells that I named are NULL, and no other value becomes NULL.
 
 ## Other rules
 - Space means the bytes of the tables, with their headers. schema.json and report.txt don't count,
@@ -62,7 +64,7 @@
 - A row with too few cells is damage, and the file is refused.
 - A quote inside an unquoted cell is an ordinary character. Text after a closing quote is refused.
 - Only an empty cell with no quotes is missing. `NULL`, `NA` and `\N` are ordinary values, and
-  spaces count.
+  spaces count. `sql --null` changes how they're loaded, and not the pieces.
 - In reports and schema.json, a column with no heading is `column_N`, and a repeated name gets `_2`,
   `_3` and so on, skipping any name that's another column's heading. The pieces keep their headings,
   or have none if the original had none.
@@ -73,12 +75,17 @@
 - In a script, an ending is free if no name that stays has it, even a later one, and no earlier
   column was given it. So `Name`, `name`, `NAME_2` become `Name`, `name_3`, `NAME_2`.
 - The illegal names are `tableoid`, `xmin`, `cmin`, `xmax`, `cmax` and `ctid` in lowercase, `true`
-  and `false` in any case, and the empty name.
+  and `false` in any case, and the empty name. SQLite would rename a view's `true` or `false`,
+  however it's quoted.
+- `XMIN` keeps its name after an earlier `xmin`, which has become `xmin_2`.
 - A long name is cut to 63 bytes, between characters. If that's taken, it's cut further to make room
   for an ending. Tables are named by the same rules, and the view keeps the name `original`.
 - A number's digits include the zero of `0.5`. `1` and `1.0` are one number written in two ways, but
   `1` and `"1"` aren't.
 - Whether a column is read as Latin-1 is decided for the whole column, and apart from its heading.
+  The cells that `--null` names count toward that.
+- With `--null NA`, a key that the original writes both as `NA` and as `"NA"` gets two rows in its
+  table, one for NULL and one for the text. Rows that `--null` makes the same are loaded once.
 - A missing key finds its row in the view. A table with such a key gets an extra index for that,
   which the outline doesn't show.
 - `sql` goes by the pieces themselves, and not by `rows`, `referenced_by` or `has_missing` in
