@@ -42,7 +42,10 @@ data Piece { file: Text, labels: List<Text>, key_size: Size, contents: Table }
 // How a column is loaded, in every table that has it.
 data Reading { name: Text, sql_type: SqlType, is_latin1: Bool }
 
-pub fn from_pieces(files: Files) -> Database {
+// The texts that are loaded as NULL where they have no quotes around them.
+pub type Nulls = List<Text>
+
+pub fn from_pieces(files: Files, nulls: Nulls = []) -> Database {
   claim if succeeds { join.rebuild(files) succeeds }
 
   _ = join.rebuild(files)
@@ -57,7 +60,7 @@ pub fn from_pieces(files: Files) -> Database {
   column_names = columns.add_all(labels)
   row_number = columns.add("row_number")
   readings = Map.of_pairs(parallel.filled_by(labels.size, position => {
-    (labels[position], choose_reading(pieces, labels[position], column_names[position]))
+    (labels[position], choose_reading(pieces, labels[position], column_names[position], nulls))
   }))
 
   check_encodings(files, described, readings)
@@ -71,7 +74,7 @@ pub fn from_pieces(files: Files) -> Database {
       fail Refusal { reason: "{piece.file}: a table can't have this name, so rename the file" }
     }
 
-    var fields = piece.fields(readings)
+    var fields = piece.fields(readings, nulls)
     if position == 0 {
       fields.insert(0, row_numbers(row_number, piece.contents.row_count()))
     }
@@ -139,7 +142,7 @@ fn find_references(pieces: [Piece], homes: Map<Text, Size>, from: Size) -> List<
   targets
 }
 
-fn choose_reading(pieces: [Piece], label: Str, name: Str) -> Reading {
+fn choose_reading(pieces: [Piece], label: Str, name: Str, nulls: Nulls) -> Reading {
   var spellings = List<[u8]>()
   for piece in pieces {
     if piece.labels.find_where(own => own == label) is some(position) {
@@ -148,7 +151,8 @@ fn choose_reading(pieces: [Piece], label: Str, name: Str) -> Reading {
   }
 
   is_latin1 = spellings.any(spelling => spelling.utf8() is none)
-  values = spellings.filter_map(spelling => decode(pieces[0].contents.dialect, spelling, is_latin1))
+  dialect = pieces[0].contents.dialect
+  values = spellings.filter_map(spelling => load(dialect, spelling, is_latin1, nulls))
   Reading { name, sql_type: sql_types.type_of(values), is_latin1 }
 }
 
@@ -170,11 +174,17 @@ fn decode(dialect: Dialect, spelling: [u8], is_latin1: Bool) -> Text? {
   if is_latin1 { names.from_latin1(bytes) } else { bytes.utf8() else panic("its column is UTF-8") }
 }
 
-fn Piece.fields(self, readings: Map<Text, Reading>) -> List<Field> {
+// Returns the value that the database gets for a cell.
+fn load(dialect: Dialect, spelling: [u8], is_latin1: Bool, nulls: Nulls) -> Text? {
+  text = try decode(dialect, spelling, is_latin1)
+  if not dialect.is_quoted(spelling) and nulls.has(text) { none } else { text }
+}
+
+fn Piece.fields(self, readings: Map<Text, Reading>, nulls: Nulls) -> List<Field> {
   parallel.filled_by(@labels.size, position => {
     (reading, column) = (readings[@labels[position]], @contents.columns[position])
     values =
-      column.spellings.map(spelling => decode(@contents.dialect, spelling, reading.is_latin1))
+      column.spellings.map(spelling => load(@contents.dialect, spelling, reading.is_latin1, nulls))
     Field { name: reading.name, sql_type: reading.sql_type, values, codes: column.codes }
   })
 }

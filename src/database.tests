@@ -19,6 +19,19 @@ test "a column that isn't all UTF-8 is all read as Latin-1, in each table that h
   expect made.tables[1].rows() == [["Ã¼", "ä"], ["ü", "ö"]]
 }
 
+test "a cell is NULL if it's exactly a named text, with no quotes" {
+  made = from_pieces(folders.planned("NA,b\nNA,\"NA\"\nna, NA\n1,\"\"\n1.0,\n"), ["1", "NA"])
+  expect made.tables[0].rows()
+    == [["1", none, "NA"], ["2", "na", " NA"], ["3", none, ""], ["4", "1.0", none]]
+  expect made.view_columns == ["row_number", "NA", "b"]
+}
+
+test "a named text is compared with a cell as its whole column is read" {
+  files = folders.planned(concat(["utf8,latin1\n·,·\n7,", [0xb7], "\n"]))
+  expect from_pieces(files, ["·"]).tables[0].rows() == [["1", none, "Â·"], ["2", "7", none]]
+  expect from_pieces(files, ["Â·"]).tables[0].rows() == [["1", "·", none], ["2", "7", "·"]]
+}
+
 test "a file with no rows has columns of text that can't be missing" {
   expect from_pieces(folders.planned("a\n")).outline()
     == "main\n  row_number BIGINT NOT NULL\n  a TEXT NOT NULL\n  PRIMARY KEY (row_number)\n"

@@ -188,7 +188,7 @@ fn join_folder(path: Path, out: Path?) {
 
 fn export_folder(path: Path, out: Path?) {
   // A script is only made from the folder that the user named, and only if the join accepts that.
-  claim before database.from_pieces(given) {
+  claim before database.from_pieces(given, _) {
     any read_folder(from) returned files { from == path and identical(files, given) }
   }
 
