@@ -6,7 +6,7 @@ import ./names
 import ./schema { Files, Schema }
 import ./sql_names { Namespace }
 import ./sql_types { SqlType }
-import ./tables { Code, Table }
+import ./tables { Code, Column, Table }
 
 pub const view_name = "original"
 
@@ -87,6 +87,19 @@ pub fn from_pieces(files: Files, nulls: Nulls = []) -> Database {
     })
   }
 
+  // With NA named, a lookup's keys NA and missing become one. And its one row for NA and "NA" has
+  // to become two. Only the joined rows show which of those spellings go with which key.
+  if pieces.any(piece => piece.has_named_key(readings, nulls)) {
+    joined = join.joined_table(files, described, labels)
+    for position, piece in pieces {
+      if not piece.has_named_key(readings, nulls) { continue }
+      made[position].rekey(piece.labels.map(label => {
+        column = joined.columns[labels.find(label) else panic("every column has a label")]
+        readings[label].field(joined.dialect, column, nulls)
+      }))
+    }
+  }
+
   // The join has found the keys that main refers to, but not those of a row that nothing uses.
   for own in made[1..] {
     for target in own.references { check_reference(own, made[target]) }
@@ -159,7 +172,7 @@ fn choose_reading(pieces: [Piece], label: Str, name: Str, nulls: Nulls) -> Readi
 // A row that was added to a piece mustn't change how the original's own values are read.
 fn check_encodings(files: Files, described: Schema, readings: Map<Text, Reading>) {
   if described.lookups.is_empty() or not readings.any((_, reading) => reading.is_latin1) { return }
-  for position, column in join.original_table(files, described).columns {
+  for position, column in join.joined_table(files, described, described.original.columns).columns {
     label = described.original.columns[position]
     if readings[label].is_latin1
         and column.codes.all(code => column.spellings[code].utf8() is not none)
@@ -180,18 +193,69 @@ fn load(dialect: Dialect, spelling: [u8], is_latin1: Bool, nulls: Nulls) -> Text
   if not dialect.is_quoted(spelling) and nulls.has(text) { none } else { text }
 }
 
+fn Reading.field(self, dialect: Dialect, column: Column, nulls: Nulls) -> Field {
+  values = column.spellings.map(spelling => load(dialect, spelling, @is_latin1, nulls))
+  Field { name: @name, sql_type: @sql_type, values, codes: column.codes }
+}
+
 fn Piece.fields(self, readings: Map<Text, Reading>, nulls: Nulls) -> List<Field> {
   parallel.filled_by(@labels.size, position => {
-    (reading, column) = (readings[@labels[position]], @contents.columns[position])
-    values =
-      column.spellings.map(spelling => load(@contents.dialect, spelling, reading.is_latin1, nulls))
-    Field { name: reading.name, sql_type: reading.sql_type, values, codes: column.codes }
+    readings[@labels[position]].field(@contents.dialect, @contents.columns[position], nulls)
   })
 }
 
+// Whether its key has one of these texts, with or without quotes.
+fn Piece.has_named_key(self, readings: Map<Text, Reading>, nulls: Nulls) -> Bool {
+  if nulls.is_empty() { return false }
+  for position, label in @labels[..@key_size] {
+    for spelling in @contents.columns[position].spellings {
+      value = decode(@contents.dialect, spelling, readings[label].is_latin1)
+      if value is some(text) and nulls.has(text) { return true }
+    }
+  }
+
+  false
+}
+
+// Gives the table one row for each key that it or `joined` has. That has the same columns.
+fn SqlTable.rekey(edit self, joined: [Field]) {
+  var rows = KeyedRows()
+  add_rows(edit rows, self, @fields)
+  add_rows(edit rows, self, joined)
+  @fields = List.filled_by(@fields.size, position => {
+    (name, sql_type) = (@fields[position].name, @fields[position].sql_type)
+    field_of(name, sql_type, rows.map((_, row) => row[position]))
+  })
+}
+
+// Whole rows, by their keys.
+type KeyedRows = Map<List<Text?>, List<Text?>>
+
+fn add_rows(edit rows: KeyedRows, own: SqlTable, fields: [Field]) {
+  for row in 0..fields[0].codes.size {
+    values = fields.map(field => field.values[field.codes[row]])
+    kept = rows.get_or_insert(values[..own.key_size], values)
+    if kept != values { fail clash(own, kept, values) }
+  }
+}
+
+// The view couldn't tell which of the two rows such a key refers to.
+fn clash(own: SqlTable, a: [Text?], b: [Text?]) -> Refusal {
+  key = a[..own.key_size].map(value => value else "NULL").join(", ")
+  position = List.filled_by(a.size, at => a[at] == b[at]).find(false) else panic("they differ")
+  Refusal {
+    reason: "with --null, two rows of {own.name} have ({own.key_names()}) = ({key}), "
+      + "but differ in {own.fields[position].name}",
+  }
+}
+
+fn field_of(name: Str, sql_type: SqlType, take values: List<Text?>) -> Field {
+  codes = List.filled_by(values.size, row => Code(row))
+  Field { name, sql_type, values, codes }
+}
+
 fn row_numbers(name: Str, row_count: Size) -> Field {
-  values = List<Text?>.filled_by(row_count, row => "{row + 1}")
-  Field { name, sql_type: :bigint, values, codes: List.filled_by(row_count, row => Code(row)) }
+  field_of(name, :bigint, List<Text?>.filled_by(row_count, row => "{row + 1}"))
 }
 
 fn check_reference(own: SqlTable, target: SqlTable) {

@@ -77,10 +77,10 @@ test "long names of tables stay distinct" {
   expect made.tables.map(own => own.name) == ["main", "by_{long}", "by_{"k".repeat(58)}_2"]
 }
 
-test "the tables join to the original's values, if a NULL key matches a NULL" (sample: Sample) {
-  made = from_pieces(folders.best(sample.text()))
-  expect made.tables[0].row_count() == sample.rows().size
-  for row, cells in sample.rows() {
+// Joins the tables, where a NULL key matches a NULL, and expects the rows after their numbers.
+fn expect_view(made: Database, rows: [List<Text?>]) {
+  expect made.tables[0].row_count() == rows.size
+  for row, cells in rows {
     var known = Map.of(made.tables[0].fields, field => (field.name, field.values[field.codes[row]]))
     for lookup in made.tables[1..] {
       wanted = lookup.key().map(field => known[field.name])
@@ -90,11 +90,87 @@ test "the tables join to the original's values, if a NULL key matches a NULL" (s
     }
 
     var expected: List<Text?> = ["{row + 1}"]
-    for cell in cells {
-      expected.push(if cell is :missing { none } else { cell.value })
-    }
-
+    expected.extend(cells)
     expect made.view_columns.map(name => known[name]) == expected
+  }
+}
+
+// The sample's values, where the cells that are spelled as one of `nulls` are missing too.
+fn loaded_rows(sample: Sample, nulls: Nulls) -> List<List<Text?>> {
+  sample.rows().map(cells => cells.map(cell => {
+    value: Text? = if cell is :missing or nulls.has(cell.spelling) { none } else { cell.value }
+    value
+  }))
+}
+
+test "the tables join to the original's values, if a NULL key matches a NULL" (sample: Sample) {
+  expect_view(from_pieces(folders.best(sample.text())), loaded_rows(sample, []))
+}
+
+// Splits off every column that the first key before it determines, whether or not that saves space.
+fn eager_lookups(sample: Sample) -> List<Lookup> {
+  var lookups = List<Lookup>()
+  for column in 1..sample.width {
+    keys = samples.all_keys(samples.Width(column))
+    if keys.first_where(key => samples.determines(sample.rows(), key, column)) is some(key) {
+      lookups.push(Lookup { key, moved: [column] })
+    }
+  }
+
+  lookups
+}
+
+test "just the named cells become NULL, unless two rows with one key then differ" (sample: Sample) {
+  nulls: Nulls = each(["Aachen"], ["7"], ["7", "Aachen"])
+  (rows, lookups) = (loaded_rows(sample, nulls), eager_lookups(sample))
+  files = folders.planned(sample.text(), lookups)
+  has_clash = lookups.any(lookup => rows.any(a => rows.any(b => {
+    lookup.key.all(at => a[at] == b[at]) and lookup.moved.any(at => a[at] != b[at])
+  })))
+
+  if has_clash {
+    expect from_pieces(files, nulls) fails Refusal { .. }
+    return
+  }
+
+  made = from_pieces(files, nulls)
+  expect_view(made, rows)
+  for position, lookup in lookups {
+    used = Set.of(rows.map(row => (lookup.key + lookup.moved).map(at => row[at])))
+    expect made.tables[position + 1].row_count() == used.size
+  }
+}
+
+fn lookup_rows(input: Str, key: List<Size>, nulls: Nulls) -> List<List<Text?>> {
+  lookups = [Lookup { key, moved: [Size(key.size)] }]
+  from_pieces(folders.planned(input, lookups), nulls).tables[1].rows()
+}
+
+test "a key that's named only where it has no quotes gets a row for each reading" {
+  expect lookup_rows("k,v\nNA,x\nDE,y\n\"NA\",x\n", [0], ["NA"])
+    == [[none, "x"], ["DE", "y"], ["NA", "x"]]
+  expect lookup_rows("k,v\n\"NA\",x\nNA,x\n", [0], ["NA"]) == [["NA", "x"], [none, "x"]]
+  expect lookup_rows("k,v\n\"NA\",x\n,y\n", [0], ["NA"]) == [["NA", "x"], [none, "y"]]
+}
+
+test "a pair only gets the readings that the original has" {
+  expect lookup_rows("a,b,v\n\"NA\",1,x\n,1,y\nNA,2,z\n", [0, 1], ["NA"])
+    == [["NA", "1", "x"], [none, "1", "y"], [none, "2", "z"]]
+}
+
+test "rows that become the same are loaded once" {
+  expect lookup_rows("k,v\nNA,-\n1,x\n,\n-,NA\n", [0], ["NA", "-"]) == [[none, none], ["1", "x"]]
+  expect lookup_rows("k,v\nNA,7\n,\"7\"\n", [0], ["NA"]) == [[none, "7"]]
+}
+
+test "rows that get one key but still differ are refused" {
+  input = each("k,v\nNA,x\n,y\n", "k,v\nNA,\"\"\n-,\n", "k,v\n\"NA\",x\n,y\nNA,x\n")
+  expect lookup_rows(input, [0], ["NA", "-"]) fails Refusal {
+    reason: "with --null, two rows of by_k have (k) = (NULL), but differ in v",
+  }
+
+  expect lookup_rows("a,b,v\nNA,1,x\n,1,y\n", [0, 1], ["NA"]) fails Refusal {
+    reason: "with --null, two rows of by_a_b have (a, b) = (NULL, 1), but differ in v",
   }
 }
 
@@ -160,6 +236,12 @@ test "a column that was added is in its table, but not in the view" {
   expect from_pieces(with_column("city")) fails Refusal {
     reason: "by_zip.csv: a second column is called city",
   }
+}
+
+test "a row or a column that was added stays when a key is named" {
+  files = changed(with_column("extra"), "by_id.csv", "2,90,more\n", "2,90,more\n3,80,2\n")
+  expect from_pieces(files, ["2"]).tables[1].rows()
+    == [["1", "80", "more"], [none, "90", "more"], ["3", "80", none]]
 }
 
 test "a key can't have one column twice" {

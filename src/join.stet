@@ -50,14 +50,16 @@ spec fn has_rows(joined: Joined, row_count: Int) -> Bool {
 }
 
 fn join_tables(files: Files, described: Schema) -> List<u8> {
-  original_table(files, described).write_document(described.original.layout) else fail Damage {
+  original = joined_table(files, described, described.original.columns)
+  original.write_document(described.original.layout) else fail Damage {
     file: described.main.file,
     problem: "it has another number of rows than the original",
   }
 }
 
-// This isn't compared with the checksum, as what `rebuild` returns is.
-pub fn original_table(files: Files, described: Schema) -> Table {
+// Returns these columns, for every original row. They aren't compared with the checksum, as what
+// `rebuild` returns is.
+pub fn joined_table(files: Files, described: Schema, wanted: [Text]) -> Table {
   from files, described
 
   dialect = described.dialect()
@@ -75,7 +77,7 @@ pub fn original_table(files: Files, described: Schema) -> Table {
   }
 
   var columns = List<Column>()
-  for name in described.original.columns {
+  for name in wanted {
     columns.push(joined.swap_remove(name) else fail bad_schema("no table has the column {name}"))
   }
 
