@@ -5,9 +5,10 @@ import file_trees
 import io
 import system
 import ./cells { Delimiter, Dialect }
-import ./database
+import ./database { Nulls }
 import ./dependencies { Findings, Search }
 import ./join
+import ./names
 import ./offers
 import ./planner { Plan }
 import ./report
@@ -41,8 +42,9 @@ data JoinOptions {
 }
 
 data SqlOptions {
-  out: cli.File?,  // save it as this new file, and print an outline of the tables
-}
+  out: cli.File?,            // save it as this new file, and print an outline of the tables
+  nulls: List<cli.AnyText>,  // load each cell that's exactly TEXT, with no quotes, as NULL
+} where nulls.all(argument => not argument.text().is_empty()), "--null can't be empty"
 
 type DelimiterName = Text
   where parse_delimiter(it) is not none, "must be \"tab\" or one ASCII character, and not a quote"
@@ -50,7 +52,7 @@ type DelimiterName = Text
 CommandLine is cli.Cli { command as "COMMAND" }
 Options is cli.Cli { delimiter as "-d --delimiter CHARACTER" }
 JoinOptions is cli.Cli { out as "-o --out FILE" }
-SqlOptions is cli.Cli { out as "-o --out FILE" }
+SqlOptions is cli.Cli { out as "-o --out FILE", nulls as "--null TEXT" }
 
 // Why a run failed, as the user is told.
 data Failure { message: Text }
@@ -75,6 +77,11 @@ fn Options.dialect(self, input: [u8]) -> Dialect {
 
 fn Options.search(self) -> Search {
   Search { tries_pairs: not @no_pairs, max_exceptions: @max_exceptions }
+}
+
+// An argument that isn't UTF-8 is read as Latin-1, as a column is.
+fn SqlOptions.null_texts(self) -> Nulls {
+  @nulls.map(argument => names.decode(system.raw_name_bytes(argument.text())))
 }
 
 fn read_document(input: [u8], options: Options) -> Document {
@@ -186,7 +193,7 @@ fn join_folder(path: Path, out: Path?) {
   if out is some(file) { io.save_new(file, original) } else { io.with_stdout(add => add(original)) }
 }
 
-fn export_folder(path: Path, out: Path?) {
+fn export_folder(path: Path, out: Path?, nulls: Nulls) {
   // A script is only made from the folder that the user named, and only if the join accepts that.
   claim before database.from_pieces(given, _) {
     any read_folder(from) returned files { from == path and identical(files, given) }
@@ -209,7 +216,7 @@ fn export_folder(path: Path, out: Path?) {
     any script.write(_) returned text { io.printed() == text.bytes }
   }
 
-  made = database.from_pieces(read_folder(path))
+  made = database.from_pieces(read_folder(path), nulls)
   text = script.write(made)
   if out is some(file) {
     io.save_new(file, text)
@@ -234,7 +241,7 @@ fn run(command: Command) {
     :analyze(file, options) => analyze(file.path(), options)
     :split(file, folder, options) => split_file(file.path(), folder.path(), options)
     :join(folder, options) => join_folder(folder.path(), options.out?.path())
-    :sql(folder, options) => export_folder(folder.path(), options.out?.path())
+    :sql(folder, options) => export_folder(folder.path(), options.out?.path(), options.null_texts())
   }
 }
 

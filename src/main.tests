@@ -674,6 +674,161 @@ test "sql gives no foreign key to a pair that two tables reference" with scenari
   with_tool(() => expect export_outline(input) == CommandResult { stdout: outline })
 }
 
+fn write_pieces(input: Str, options: Str = "") {
+  write_file("in", input)
+  expect run_command("split in pieces {options}").exit_code == 0
+}
+
+// The outline of a file that isn't split.
+fn main_outline(columns: [Str]) -> CommandResult {
+  listed = columns.map(column => "  {column}\n").join("")
+  CommandResult {
+    stdout: "main\n  row_number BIGINT NOT NULL\n{listed}  PRIMARY KEY (row_number)\n",
+  }
+}
+
+test "--null gives columns the types of their other values, if it matches" with scenarios {
+  items = [
+    `7,"Lamp, with a brass foot",19.90`,
+    `8,"Desk, 120 by 60 cm",NA`,
+    `9,Folding chair in beech,35.50`,
+  ]
+  var input = "order,day,item,description,price\n"
+  for row, day in [1, 2, 0, 4, 4, 6, 7, 7, 9] {
+    input += "{1001 + row},{if day == 0 { "NA" } else { "2026-03-0{day}" }},{items[row % 3]}\n"
+  }
+
+  (text, day_type, price_type) =
+    each(("NA", "DATE", "NUMERIC"), ("N/A", "TEXT NOT NULL", "TEXT NOT NULL"))
+  outline = """
+    main
+      row_number BIGINT NOT NULL
+      order BIGINT NOT NULL
+      day {day_type}
+      item BIGINT NOT NULL
+      PRIMARY KEY (row_number)
+      FOREIGN KEY (item) REFERENCES by_item
+    by_item
+      item BIGINT NOT NULL
+      description TEXT NOT NULL
+      price {price_type}
+      PRIMARY KEY (item)
+
+    """
+  with_tool(() => {
+    write_pieces(input)
+    expect run_command("sql pieces --null {text} --out load.sql")
+      == CommandResult { stdout: outline }
+    expect (read_file("load.sql") == run_command("sql pieces").stdout) == (text == "N/A")
+    expect run_command("join pieces") == CommandResult { stdout: input }
+  })
+}
+
+fn addresses(last_zip: Str) -> Text {
+  places = [
+    "80331,München (Altstadt-Lehel)",
+    "NA,No address was given",
+    "{last_zip},Köln (Altstadt-Nord)",
+  ]
+  "order,zip,city\n" + List.filled_by(9, row => "{1001 + row},{places[row % 3]}\n").join("")
+}
+
+test "--null makes a key UNIQUE" with scenarios {
+  outline = """
+    main
+      row_number BIGINT NOT NULL
+      order BIGINT NOT NULL
+      zip BIGINT
+      PRIMARY KEY (row_number)
+      FOREIGN KEY (zip) REFERENCES by_zip
+    by_zip
+      zip BIGINT
+      city TEXT NOT NULL
+      UNIQUE (zip)
+
+    """
+  with_tool(() => {
+    write_pieces(addresses("50667"))
+    expect run_command("sql --null NA pieces --out load.sql") == CommandResult { stdout: outline }
+  })
+}
+
+test "there's no script if --null would leave two rows with one key" with scenarios {
+  with_tool(() => {
+    write_pieces(addresses(""))
+    expect run_command(each("sql pieces --null NA", "sql pieces --null NA -o load.sql"))
+      == refusal("with --null, two rows of by_zip have (zip) = (NULL), but differ in city")
+    expect read_file("load.sql") is none
+  })
+}
+
+test "--null leaves headings, quoted cells and other spellings alone" with scenarios {
+  input = """
+    NA,country,lower,spaced,blank,all,mixed
+    1,"NA",na, NA,"",NA,NA
+    2,"DE",5,6,7,NA,
+    3,"FR",8,9,10,NA,4
+
+    """
+  with_tool(() => {
+    write_pieces(input)
+    expect run_command("sql pieces --null NA --out load.sql") == main_outline([
+      "NA BIGINT NOT NULL",
+      "country TEXT NOT NULL",
+      "lower TEXT NOT NULL",
+      "spaced TEXT NOT NULL",
+      "blank TEXT NOT NULL",
+      "all TEXT",
+      "mixed BIGINT",
+    ])
+  })
+}
+
+test "--null may be repeated in any order, and its text may start with a dash" with scenarios {
+  nulls = each("--null -999 --null -", "--null - --null -Inf --null -- --null=-999 --null -")
+  with_tool(() => {
+    write_pieces("station,depth,temperature,wind\n1,-,-999,-999.0\n2,12,3.5,4.5\n3,-999,-9999,7\n")
+    expect run_command("sql pieces {nulls} --out load.sql") == main_outline([
+      "station BIGINT NOT NULL",
+      "depth BIGINT",
+      "temperature NUMERIC",
+      "wind NUMERIC NOT NULL",
+    ])
+  })
+}
+
+test "--null doesn't apply to row_number" with scenarios {
+  with_tool(() => {
+    write_pieces("n,share\n1,1\n2,1.0\n3,2.5\n")
+    expect run_command("sql pieces --null 1 --out load.sql")
+      == main_outline(["n BIGINT", "share NUMERIC"])
+  })
+}
+
+test "after --no-quotes, --null counts no cell as quoted" with scenarios {
+  with_tool(() => {
+    write_pieces("a,b\n\"NA\",NA\n5,6\n", "--no-quotes")
+    expect run_command(`sql pieces --null '"NA"' --out load.sql`)
+      == main_outline(["a BIGINT", "b TEXT NOT NULL"])
+  })
+}
+
+test "--null can't be empty, and is only for sql" with scenarios {
+  with_tool(() => {
+    write_pieces(orders)
+    refused = run_command(
+      each(
+        "sql pieces --null ''",
+        "sql pieces --null NA --null=",
+        "join pieces --null NA",
+        "analyze in --null NA",
+        "split in more --null NA",
+      )
+    )
+    expect refused.exit_code == 2 and refused.stdout == "" and refused.stderr.contains("--null")
+  })
+}
+
 test "sql refuses pieces just as join does" with scenarios {
   with_tool(() => {
     write_file("in", furniture_orders())
