@@ -91,10 +91,23 @@ def model_type(cells):
     return "DATE" if is_date else "TEXT"
 
 
+class Quoted(str):
+    """A cell that's written in quotes, though it needs none."""
+
+
 def spelling(cell):
     if cell is None:
         return ""
-    return '"' + cell.replace('"', '""') + '"' if re.search(r'^\Z|[",\r\n]', cell) else cell
+    has_quotes = isinstance(cell, Quoted) or re.search(r'^\Z|[",\r\n]', cell)
+    return '"' + cell.replace('"', '""') + '"' if has_quotes else cell
+
+
+def with_nulls(rows, nulls):
+    return [[None if cell in nulls and spelling(cell) == cell else cell for cell in row] for row in rows]
+
+
+def sql_command(nulls):
+    return [os.environ["PROGRAM"], "sql", *(word for text in nulls for word in ["--null", text]), "pieces"]
 
 
 def split(header, rows, *options, encoding="utf-8"):
@@ -104,16 +117,17 @@ def split(header, rows, *options, encoding="utf-8"):
     succeed(os.environ["PROGRAM"], "split", "-d", ",", *options, "in.csv", "pieces")
 
 
-def check_pieces(database, header, rows, names=None):
+def check_pieces(database, header, rows, names=None, nulls=()):
     """Returns the outline, and how many seconds it took to read the view."""
     if os.path.exists("load.sql"):
         os.remove("load.sql")
-    outline = succeed(os.environ["PROGRAM"], "sql", "pieces", "-o", "load.sql").decode()
+    outline = succeed(*sql_command(nulls), "-o", "load.sql").decode()
     database.load()
     start = time.monotonic()
     found_names, found = database.view()
     seconds = time.monotonic() - start
 
+    rows = with_nulls(rows, nulls)
     names = names or ["row_number", *header]
     assert found_names == [database.shown_name(name) for name in names], found_names
     kinds = ["BIGINT", *(model_type(row[column] for row in rows) for column in range(len(header)))]
@@ -127,9 +141,9 @@ def check_pieces(database, header, rows, names=None):
     return outline, seconds
 
 
-def check(database, header, rows, *options, names=None, encoding="utf-8"):
+def check(database, header, rows, *options, names=None, nulls=(), encoding="utf-8"):
     split(header, rows, *options, encoding=encoding)
-    return check_pieces(database, header, rows, names)[0]
+    return check_pieces(database, header, rows, names, nulls)[0]
 
 
 AWKWARD = [
@@ -147,11 +161,13 @@ POOLS = [
 ]
 
 
-def generated_rows(rng):
+def generated_rows(rng, more_cells=()):
     """Each column is random, or follows one or two earlier ones."""
     row_count, columns = rng.choice([1, 5, 80, 400, 400]), []
     for _ in range(rng.randint(3, 12)):
         pool = rng.sample(rng.choice(POOLS), rng.randint(2, 5)) + [None] * rng.randrange(2)
+        if more_cells:
+            pool += rng.choice(more_cells)
         key = rng.sample(columns, min(len(columns), rng.choice([0, 0, 1, 2, 2])))
         keys = zip(*key) if key else range(row_count)
         chosen = {}
@@ -166,6 +182,51 @@ def check_generated(database):
         outlines += check(database, [f"c{column}" for column in range(len(rows[0]))], rows)
     for key in [r"UNIQUE \(\w+\)", r"UNIQUE \(\w+, ", r"PRIMARY KEY \(\w+, ", r"FOREIGN KEY \(\w+, "]:
         assert len(re.findall(key, outlines)) >= 3, key
+
+
+def has_clash(header, rows):
+    """Whether two rows have the key of one of the pieces, and differ in its other columns."""
+    with open("pieces/schema.json", encoding="utf-8") as file:
+        lookups = json.load(file)["lookups"]
+    records = [dict(zip(header, row)) for row in rows]
+    count = lambda names: len({tuple(record[name] for name in names) for record in records})
+    keys = [[part["column"] for part in lookup["key"]] for lookup in lookups]
+    return any(count(key) != count(key + lookup["columns"]) for key, lookup in zip(keys, lookups))
+
+
+def check_generated_nulls(database):
+    nulls, outlines, refusals = ["NA", "-999"], "", 0
+    more_cells = [[], [], ["NA"], [Quoted("NA")], ["NA", Quoted("NA")], ["-999", Quoted("-999")], nulls]
+    for seed in range(200):
+        rows = generated_rows(random.Random(seed), more_cells)
+        header = [f"c{column}" for column in range(len(rows[0]))]
+        split(header, rows)
+        if has_clash(header, with_nulls(rows, nulls)):
+            done = subprocess.run(sql_command(nulls), capture_output=True)
+            assert (done.returncode, done.stdout) == (1, b"") and b"but differ in" in done.stderr, seed
+            refusals += 1
+        else:
+            outlines += check_pieces(database, header, rows, nulls=nulls)[0]
+    assert 3 <= refusals <= 100, refusals
+    for key in [r"UNIQUE \(\w+\)", r"UNIQUE \(\w+, ", r"FOREIGN KEY \(\w+, "]:
+        assert len(re.findall(key, outlines)) >= 3, key
+
+
+def check_nulls(database):
+    # The key NA becomes two, whichever spelling its table has.
+    for codes in [["NA", Quoted("NA")], [Quoted("NA"), "NA"]]:
+        rows = [[code, "Republic of Namibia"] for code in codes] + [["DE", "Federal Republic of Germany"]]
+        assert "UNIQUE (code)" in check(database, ["code", "country"], rows * 9, nulls=["NA"])
+
+    # Three keys become one.
+    rows = [[code, "no address was given"] for code in ["NA", None, "-"]] + [["0", "Nirgendwo am See"]]
+    assert "UNIQUE (zip)" in check(database, ["zip", "city"], rows * 9, nulls=["-", "NA"])
+
+    # The argument may be in either encoding too.
+    for encoding in ["utf-8", "latin-1"]:
+        split(["a"], [["·"], ["7"]], encoding=encoding)
+        assert "a BIGINT\n" in check_pieces(database, ["a"], [["·"], ["7"]], nulls=["·"])[0]
+        assert succeed(*sql_command([b"\xb7"])) == succeed(*sql_command(["·"]))
 
 
 def check_values(database):
@@ -263,11 +324,20 @@ def check_large(database, row_count):
     assert all(f"UNIQUE ({key})" in outline for key in ["customer", "zip", "shop, item"]), outline
     assert seconds < 40, seconds
 
+    # Those cells are now written as NA, or in half of the rows left empty.
+    rows = [[cell or ("NA" if number % 2 else None) for cell in row] for number, row in enumerate(rows)]
+    split(header, rows)
+    outline, seconds = check_pieces(database, header, rows, nulls=["NA"])
+    assert all(f"UNIQUE ({key})" in outline for key in ["customer", "zip", "shop, item"]), outline
+    assert seconds < 40, seconds
+
 
 def check_all(database):
     check_values(database)
     check_names(database)
     check_generated(database)
+    check_nulls(database)
+    check_generated_nulls(database)
     for lookup_count in [63, 64, 130]:
         check_many_tables(database, lookup_count)
     check_edited(database)
