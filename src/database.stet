@@ -189,6 +189,16 @@ fn decode(dialect: Dialect, spelling: [u8], is_latin1: Bool) -> Text? {
 
 // Returns the value that the database gets for a cell.
 fn load(dialect: Dialect, spelling: [u8], is_latin1: Bool, nulls: Nulls) -> Text? {
+  // A cell is NULL just if it's missing, or has no quotes and is exactly one of `nulls`.
+  claim (result is none)
+    == (spelling.size == 0
+      or (not dialect.opens_quote(spelling) and any named in nulls {
+        if is_latin1 { named == names.from_latin1(spelling) } else { named.bytes == spelling }
+      }))
+
+  // Any other cell gets the value that it has without them.
+  claim result is none or result == decode(dialect, spelling, is_latin1)
+
   text = try decode(dialect, spelling, is_latin1)
   if not dialect.is_quoted(spelling) and nulls.has(text) { none } else { text }
 }
@@ -220,8 +230,12 @@ fn Piece.has_named_key(self, readings: Map<Text, Reading>, nulls: Nulls) -> Bool
 // Gives the table one row for each key that it or `joined` has. That has the same columns.
 fn SqlTable.rekey(edit self, joined: [Field]) {
   var rows = KeyedRows()
-  add_rows(edit rows, self, @fields)
-  add_rows(edit rows, self, joined)
+  for fields in [@fields[..], joined] {
+    for row in 0..fields[0].codes.size {
+      add_row(edit rows, self, fields.map(field => field.values[field.codes[row]]))
+    }
+  }
+
   @fields = List.filled_by(@fields.size, position => {
     (name, sql_type) = (@fields[position].name, @fields[position].sql_type)
     field_of(name, sql_type, rows.map((_, row) => row[position]))
@@ -231,12 +245,18 @@ fn SqlTable.rekey(edit self, joined: [Field]) {
 // Whole rows, by their keys.
 type KeyedRows = Map<List<Text?>, List<Text?>>
 
-fn add_rows(edit rows: KeyedRows, own: SqlTable, fields: [Field]) {
-  for row in 0..fields[0].codes.size {
-    values = fields.map(field => field.values[field.codes[row]])
-    kept = rows.get_or_insert(values[..own.key_size], values)
-    if kept != values { fail clash(own, kept, values) }
+fn add_row(edit rows: KeyedRows, own: SqlTable, values: [Text?]) {
+  // It fails just if another row has this key. Otherwise the key finds these very values.
+  claim fails == ((old rows).get(values[..own.key_size]) is some(other) and other != values)
+  claim if succeeds {
+    rows.get(values[..own.key_size]) is some(found) and found == values
   }
+
+  // No key that was there loses its row, or gets another's values.
+  claim every key, earlier in old rows { rows.get(key) is some(found) and found == earlier }
+
+  kept = rows.get_or_insert(values[..own.key_size], values)
+  if kept != values { fail clash(own, kept, values) }
 }
 
 // The view couldn't tell which of the two rows such a key refers to.

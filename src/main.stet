@@ -199,6 +199,7 @@ fn export_folder(path: Path, out: Path?, nulls: Nulls) {
     any read_folder(from) returned files { from == path and identical(files, given) }
   }
 
+  claim before database.from_pieces(_, named) { named == nulls }
   claim before script.write(given) {
     any database.from_pieces(_) returned made { identical(made, given) }
   }
