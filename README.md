@@ -51,6 +51,19 @@ A table's key is its PRIMARY KEY, or UNIQUE if it has a missing value. The table
 has a FOREIGN KEY, unless it's a pair that's referenced from two tables. A name that's illegal, or
 matches an earlier one but for ASCII case, gets `_2`, `_3` and so on. One over 63 bytes is shortened.
 
+`--null TEXT` also loads each cell that's exactly TEXT, with no quotes around it, as NULL:
+
+    tmp/tablesplit sql tmp/pieces --null NA --null -999
+
+Case and spaces count, and a quoted `"NA"` stays the text NA. After `split --no-quotes`, no cell
+counts as quoted. TEXT can't be empty, and is compared with the cell as its column is read, in UTF-8
+or Latin-1. It applies to every column, but not to headings or `row_number`. The new NULLs count as
+missing for types and keys, and the pieces aren't changed.
+
+If that gives two rows of a table one key, as it does for `NA` and a missing key, they're loaded as
+one. If they still differ in another column, the view couldn't tell them apart, so `sql` names the
+table and the column, and refuses. Then leave that text out, or mend the original and split it again.
+
 | Option of `analyze` and `split` | |
 |-|-|
 | `-d`, `--delimiter` | One character, or `tab`. Otherwise it's guessed from comma, semicolon, tab and bar |
@@ -71,6 +84,8 @@ best that was found is used, and the output says so.
 For a million rows of 14 columns in seven tables, `sql` took a second. SQLite loaded the script in 4
 seconds and read the view in 5, and PostgreSQL took 26 and 2. With 100 columns in 49 tables, reading
 took 18 and 13 seconds. A 355 MB file with no repeated value needed 2.4 GB to make its script.
+`--null` about doubles the time that `sql` takes if it's in every key: a million rows of 100 columns
+in 51 tables took 9 seconds and 1.5 GB.
 
 ## Limits
 - Slips with less evidence than the rules ask for aren't listed, whatever `--max-exceptions` says.
@@ -126,6 +141,11 @@ run that crashes. Cutting the file into cells, and putting the results into word
 - No two columns get one name, and a heading always names the first column that has it.
 - `sql` prints and saves nothing unless the folder has passed all of `join`'s checks, and the check
   against PostgreSQL's limits. That this last check is strict enough is only tested.
+- The step that reads a cell for a script gives NULL just if the cell is missing, or has no quotes and
+  is exactly a text from `--null`. Any other cell gets the value that it has without the option.
+  Decoding a cell, and getting that value into the script, are only tested.
+- When `--null` changes a table's keys, adding a row is refused just if a different row has its key,
+  and never changes an earlier row. That the right rows are added is only tested.
 - The step that names a script's columns and tables gives names of 1 to 63 bytes that differ even
   without ASCII case, and keeps each legal name that's free and matches no earlier one. Which names
   are legal, and writing them into the script, are only tested.
@@ -149,6 +169,9 @@ run that crashes. Cutting the file into cells, and putting the results into word
   the rules, and the view has the original's values. That's on generated files, awkward names and
   values, 131 tables, 300,000 rows with missing keys, and the widest rows and longest key that are
   accepted. The limit of 250 MB was only tried by hand.
+- With `--null`, the view has NULL for just the named and the missing cells, and the pieces are
+  refused just if two rows with one key differ. That's on generated files whose keys mix `NA`, `"NA"`
+  and missing values, and on 300,000 rows. So far those scripts have only been run in SQLite.
 - PostgreSQL is left out of those tests, and so of the gate, unless you give them a database:
   `GATE_DATABASE_URL=postgres://… stet test --scripts`.
 - Nothing is overwritten, and a kill, a power loss or a failing disk leaves a whole result or none.
