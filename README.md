@@ -121,8 +121,13 @@ with the input. `join` compares its result with the SHA-256 in schema.json befor
 it, which stops damage, but not someone who changes that checksum too. It's proved that neither
 check can be skipped. That the checks pass for a sound file is only tested.
 
+`sql` makes the same check as `join`. That covers the original's bytes, but not the column names,
+`has_header` or `has_quotes` in schema.json. If those were edited, a script can have wrong names, rows
+or values, with no warning.
+
 **Proved,** for files of any width. These start from the cells that were read, and say nothing of a
-run that crashes. Cutting the file into cells, and putting the results into words, are only tested.
+run that crashes. Reading and saving files, cutting them into cells, and putting the results into
+words or SQL are only tested. So it isn't proved that a script loads, or that its view is right.
 - Two cells of a key count as one value just if they hold the same text, quoted or not, and both or
   neither are missing. Only a cell with no bytes at all is missing, so `""` never is. In the column
   that the key determines, cells have to match byte for byte, so quotes alone can spoil a dependency.
@@ -134,23 +139,25 @@ run that crashes. Cutting the file into cells, and putting the results into word
 - Each row that's blamed for spoiling a dependency differs from one with the same key, and without
   those rows the dependency is perfect. That they're the fewest, and which spoiled dependencies get
   listed, are only tested.
-- The steps that pick the commonest spelling, in a column or among the rows with one key, are right,
-  and pick the earliest in a tie. Using it to blame rows and to count support is only tested.
+- The spelling that's picked as the commonest, in a column or among the rows with one key, really is,
+  and the earliest wins a tie. Using it to blame rows and to count support is only tested.
 - The join gives every row, in order, the lookup row that has its key's values. That step refuses
   just if a key or its column is absent, or a key occurs twice.
-- No two columns get one name, and a heading always names the first column that has it.
+- In schema.json, no two columns get one name, and a heading names the first column that has it.
+  A script may rename that column.
 - `sql` prints and saves nothing unless the folder has passed all of `join`'s checks, and the check
   against PostgreSQL's limits. That this last check is strict enough is only tested.
-- The step that reads a cell for a script gives NULL just if the cell is missing, or has no quotes and
-  is exactly a text from `--null`. Any other cell gets the value that it has without the option.
-  Decoding a cell, and getting that value into the script, are only tested.
-- When `--null` changes a table's keys, adding a row is refused just if a different row has its key,
-  and never changes an earlier row. That the right rows are added is only tested.
-- The step that names a script's columns and tables gives names of 1 to 63 bytes that differ even
-  without ASCII case, and keeps each legal name that's free and matches no earlier one. Which names
-  are legal, and writing them into the script, are only tested.
-- `analyze` changes no file. The other commands only write by two calls of Stet's library, which
-  aren't told to replace anything.
+- `sql` reads a cell as NULL just if it's missing, or has no quotes and is exactly a `--null` text.
+  Any other cell is read as it is without the option. Taking those texts from the command line,
+  decoding UTF-8 or Latin-1, and choosing between the two are only tested.
+- `--null` can give two rows of a lookup table the same key. While such a table is rebuilt, equal
+  rows become one, and rows that differ are refused, so neither replaces the other. Finding the
+  tables to rebuild, and giving them all of their rows, are only tested.
+- The names that are chosen for a script's columns and tables have 1 to 63 bytes, and differ by more
+  than ASCII case. A name is only changed if it's illegal or taken. Which names are illegal is only
+  tested.
+- `analyze` changes no file. The other commands never ask to replace a file or a folder. That Stet's
+  library then refuses a name that's taken is only tested.
 
 **Only tested.**
 - The report's dependencies, counts and spoiling rows match those of a slow model, word for word, on
