@@ -58,3 +58,79 @@ Each of these was seen. They follow the rules as written, but could hurt a user.
 - **Three of README.md's limits give no warning when they apply.** Two exports that quote differently
   got "No split saves any space". `csv.DictReader` read 5 of the 10 rows of a one-column main.csv.
   A file of 0.8 MB and 12,000 columns got a report of 255 MB, even with `--no-pairs`.
+
+## 2027-01-09, of 74a4326
+
+The code is as it was in the review above, so those findings still stand.
+
+**Tried, and found right.** 5,000 generated files, against a new model of NOTES.md: which spoiled
+dependencies are listed, on no, one or two columns, and the line of each blamed row. They had six
+delimiters, blank lines, cells of several lines, and every option of `split`. Each was also joined,
+and its view read in SQLite, with cells that look like the shell's commands. 10,000 files of odd bytes
+gave no panic or wrong join, and nor did changing a random field of their schema.json. By hand: 16,384
+columns, a million rows of only commas, four runs racing for one name, 40 kills during or just after
+the save, a split inside another's folder, and `join` piped into `split`.
+**Not tried:** PostgreSQL, for the same reason as above.
+
+### Bugs
+The times are on four cores. Unlike those above, these slow files have no mostly constant column.
+
+**1. A file in which a pair fixes many columns takes minutes, where the same file with one more column
+takes seconds.** This is 119 MB of people, each with 200 figures for their country and year:
+
+    import random
+    random.seed(1)
+    facts = [[c, y] + random.choices(range(100_000), k=200) for c in range(100) for y in range(20)]
+    print("id,country,year," + ",".join(f"i{i}" for i in range(200)))
+    for row in range(100_000):
+        print(row, *random.choice(facts), sep=",")
+
+- Right: `analyze` takes seconds. With an added column that combines the two, made by
+  `awk -F, '{print $0 "," $2 "-" $3}'`, it takes 10, for a report of the same size. So README.md's
+  warning about wide files doesn't explain it, and such a pair is what SPEC.md asks to have found.
+- Seen: 464 seconds, with nothing printed meanwhile. With 100 figures it's 55 seconds, against 2 with
+  the added column. `--no-pairs` is no way out, since it finds no split, and the pair saves 115 MB.
+
+**2. One duplicate row makes the search 40 times as slow.** This is 138 MB of measurements:
+
+    import random
+    random.seed(1)
+    print(",".join(f"m{i}" for i in range(200)))
+    for row in range(100_000):
+        print(*random.choices(range(1_000_000), k=200), sep=",")
+
+Save it as a.csv, and repeat its last row with `(cat a.csv; tail -1 a.csv) > b.csv`.
+- Right: `analyze b.csv` takes about the 3 seconds that a.csv does. Both say "No split saves any
+  space", and SPEC.md expects duplicates.
+- Seen: 129 seconds. A similar file of 100 columns went from 1 second to 17.
+
+**3. A sound file whose quoted cells have several lines is refused as damaged.** It's minor, since
+`-d` gets it read, but the message blames a good line and doesn't suggest that.
+
+    print("id;address;amount")
+    for i in range(10):
+        print(f'{i};"Weg 2, Hinterhaus\nNuernberg, Bayern";9,50')
+
+- Right: 10 rows of 3 columns. The semicolon is the only delimiter in the header, and fits every row.
+- Seen: exit 1, and `line 2: expected 1 cell, but found 2 (with cells separated by ',')`. With 18 rows
+  it's read correctly.
+- It happens to large files too, if their rows are long. A comma-separated `id,project,source` of
+  1,000 rows, each with 10,000 lines of `int a;` in quotes, is refused as separated by `;`.
+
+### For the owner to decide
+Each of these was seen. They follow the rules as written, but could hurt a user.
+- **Two exports put end to end load their second header as a row, with no warning.** Every column is
+  then TEXT, and SQLite gave `price` as the largest price. Should a row that repeats the header be
+  pointed out?
+- **In a file that doesn't quote, two cells of just `"` swallow the rows between them.** A
+  tab-separated list of the four words `"`, `Hallo`, `"` and `sagte`, with a number and a tag for each,
+  gave tables and a view of two rows, with exit 0. `join` is still exact. Nothing suggests
+  `--no-quotes`.
+- **A comma in a heading can win the guess with no error.** `Name, Vorname;PLZ` over rows such as
+  `Huber, Anna;80331` is cut at the comma. The summary of `split` doesn't name the delimiter.
+- **A spoiling row can look just like the right one.** A Latin-1 row among UTF-8 ones is reported as
+  `80331 -> München, not München`, so the user can't see what to mend.
+- **The pieces of a private file aren't private.** An input of mode 600 gave files of mode 644, under
+  the usual umask.
+- **`split FILE nope/pieces` only fails after the whole search** if `nope` doesn't exist. The message,
+  "couldn't save the pieces: no such file or folder", names no path.
