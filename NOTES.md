@@ -27,6 +27,7 @@
     changed but as rule 12 says. SQLite may show `1.50` as `1.5`.
 11. I never get a script from pieces that `join` would refuse.
 12. In a script made with `--null`, the cells that I named are NULL, and no other value becomes NULL.
+13. A script that meets a name that's taken leaves my database as it was.
 
 ## Other rules
 - Space means the bytes of the tables, with their headers. schema.json and report.txt don't count,
@@ -80,6 +81,8 @@
 - `XMIN` keeps its name after an earlier `xmin`, which has become `xmin_2`.
 - A long name is cut to 63 bytes, between characters. If that's taken, it's cut further to make room
   for an ending. Tables are named by the same rules, and the view keeps the name `original`.
+- In SQLite, a script's name is taken if a table, a view or an index has it in any ASCII case, even
+  a temporary one. A trigger's name doesn't count, and nor do the names of the script's constraints.
 - A number's digits include the zero of `0.5`. `1` and `1.0` are one number written in two ways, but
   `1` and `"1"` aren't.
 - Whether a column is read as Latin-1 is decided for the whole column, and apart from its heading.

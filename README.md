@@ -32,10 +32,12 @@ in. A missing value is written as nothing and an empty one as `""`, as in Postgr
 
 **join** prints the original, or saves it as a new file with `--out FILE`.
 
-**sql** prints one script that creates and fills the tables in an empty database, through `sqlite3`
-or `psql`, in one transaction. `--out FILE` saves it as a new file, and prints an outline of the
-tables, their types and their keys. Read the rows from the view `original`, in the order of
-`row_number`. It keeps the rows whose key is missing, which a plain join loses.
+**sql** prints one script that creates and fills the tables in one transaction, through `sqlite3`,
+`psql` or any program that runs plain SQL. If one of its names is taken, the database reports an
+error and stays as it was, and `sqlite3` exits with a failure. `--out FILE` saves the script as a new
+file, and prints an outline of the tables, their types and their keys. Read the rows from the view
+`original`, in the order of `row_number`. It keeps the rows whose key is missing, which a plain join
+loses.
 
 A missing value is NULL, and a column that isn't all UTF-8 is read as Latin-1. A column's type is the
 first that fits all its values:
@@ -179,6 +181,9 @@ words or SQL are only tested. So it isn't proved that a script loads, or that it
 - With `--null`, the view has NULL for just the named and the missing cells, and the pieces are
   refused just if two rows with one key differ. That's on generated files whose keys mix `NA`, `"NA"`
   and missing values, and on 300,000 rows. So far those scripts have only been run in SQLite.
+- If a table, a view or an index has any of a script's names, SQLite's file keeps its bytes. That's
+  through `sqlite3` with no options, and through programs that stop at an error or carry on. The
+  lines that see to it are comments to PostgreSQL, which has only been checked against a model.
 - PostgreSQL is left out of those tests, and so of the gate, unless you give them a database:
   `GATE_DATABASE_URL=postgres://… stet test --scripts`.
 - Nothing is overwritten, and a kill, a power loss or a failing disk leaves a whole result or none.

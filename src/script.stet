@@ -7,11 +7,14 @@ import ./sql_types { SqlType }
 // PostgreSQL nests comments, and runs the rest of a line that starts like this. SQLite skips it.
 const only_postgres = "/* /* */ -- */"
 
+// The other way round: this is all one comment to PostgreSQL, so `sql` can't hold /* or */.
+fn only_sqlite(sql: Str) -> Text { "/* /* */ {sql} -- */\n" }
+
 // The reader's locale and settings mustn't change how PostgreSQL reads the values.
 const opening: Text = """
   BEGIN;
 
-  -- Only PostgreSQL nests comments, so SQLite skips the lines that start with them.
+  -- Only PostgreSQL nests comments, so SQLite skips the lines that start like these.
   {only_postgres} SET LOCAL client_encoding = 'UTF8';
   {only_postgres} SET LOCAL standard_conforming_strings = on;
 
@@ -24,22 +27,60 @@ pub fn write(made: Database) -> Text {
   claim if succeeds { capacity.check(made) succeeds }
 
   capacity.check(made)
-  var out: Text = opening, namespace = copy made.namespace
+  var namespace = copy made.namespace
+  permit = Permit { name: quoted(namespace.add("tablesplit_permit")) }
+  indexes = made.tables.map(own => {
+    if own.has_missing_key() { some(namespace.add("{own.name}_join")) } else { none }
+  })
+
+  names = made.tables.map(own => own.name) + indexes.filter_map(name => name)
+  var out = opening + permit.request(names + [database.view_name])
 
   // A table comes after those that it references, so that every key holds all along.
-  for own in reverse made.tables {
+  for position, own in reverse made.tables {
     // An index needs a name that no table has, and PostgreSQL's choice might be a later table's.
     out.add(create_table(made, own, namespace.add("{own.name}_key")))
-    add_rows(edit out, own)
-    if own.has_missing_key() { out.add(create_index(own, namespace.add("{own.name}_join"))) }
+    add_rows(edit out, own, permit)
+    if indexes[position] is some(name) { out.add(create_index(own, name)) }
 
     // Without statistics, PostgreSQL expects each join on a missing key to multiply the rows.
     out.add("{only_postgres} ANALYZE {quoted(own.name)};\n")
   }
 
   out.add(create_view(made, edit namespace))
-  out.add("\nCOMMIT;\n")
+  out.add("\n{permit.roll_back_if_refused()}COMMIT;\n")
   out
+}
+
+// After an error, PostgreSQL ignores the rest of a transaction, but the sqlite3 shell carries on
+// and commits. So in SQLite a script first asks for a *permit*: a row in a temporary table, which
+// it only gets if its names are free. Without that, it inserts nothing and is rolled back.
+type Permit { name: Text }
+
+fn Permit.create_table(self) -> Text {
+  rule = `CONSTRAINT "a name that this script creates is already taken" CHECK (is_free)`
+  only_sqlite("CREATE TEMP TABLE IF NOT EXISTS {@name} (is_free {rule});")
+}
+
+// This comes first, so that a program that stops at an error has changed nothing.
+fn Permit.request(self, names: [Text]) -> Text {
+  listed = names.map(name => literal(name).replace("/", "' || '/' || '")).join(", ")
+  "\n-- Only SQLite reads these lines. It loads nothing if one of the names is taken.\n"
+    + @create_table()
+    + only_sqlite(
+      "INSERT INTO temp.{@name} SELECT count(*) = 0 "
+        + "FROM (SELECT * FROM sqlite_master UNION ALL SELECT * FROM sqlite_temp_master) "
+        + "WHERE type <> 'trigger' AND name COLLATE NOCASE IN ({listed});"
+    )
+}
+
+fn Permit.is_granted(self) -> Text { "EXISTS (SELECT * FROM temp.{@name})" }
+
+// The table isn't there yet if another program had the database locked at the start.
+fn Permit.roll_back_if_refused(self) -> Text {
+  @create_table()
+    + only_sqlite("INSERT OR ROLLBACK INTO temp.{@name} SELECT 0 WHERE NOT {@is_granted()};")
+    + only_sqlite("DROP TABLE IF EXISTS temp.{@name};")
 }
 
 fn quoted(name: Str) -> Text { `"` + name.replace(`"`, `""`) + `"` }
@@ -58,11 +99,13 @@ fn create_table(made: Database, own: SqlTable, key_name: Str) -> Text {
   "\nCREATE TABLE {quoted(own.name)} (\n  {lines.join(",\n  ")}\n);\n"
 }
 
-fn add_rows(edit out: Text, own: SqlTable) {
+// Rolling back isn't enough for rows. Someone else's table could end the transaction by a trigger
+// or a constraint, and then each later statement would be committed by itself.
+fn add_rows(edit out: Text, own: SqlTable, permit: Permit) {
   var row = 0
   while row < own.row_count() {
     start = out.size
-    out.add("INSERT INTO {quoted(own.name)} VALUES\n")
+    out.add("INSERT INTO {quoted(own.name)} {only_sqlite("SELECT * FROM (")}VALUES\n")
     loop {
       add_row(edit out, own, row)
       row += 1
@@ -70,7 +113,7 @@ fn add_rows(edit out: Text, own: SqlTable) {
       out.add(",\n")
     }
 
-    out.add(";\n")
+    out.add("\n{only_sqlite(") WHERE {permit.is_granted()}")};\n")
   }
 }
 

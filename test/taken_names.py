@@ -78,7 +78,9 @@ def start_database(setup):
 
 def dump():
     with contextlib.closing(sqlite3.connect("x.db")) as database:
-        return set(database.iterdump())
+        entries = database.execute("SELECT type, name, sql FROM sqlite_master").fetchall()
+        rows = lambda name: tuple(database.execute(f'SELECT * FROM "{name}"'))
+        return {(sql, rows(name) if kind == "table" else ()) for kind, name, sql in entries}
 
 
 def created_by(script):
@@ -139,5 +141,48 @@ def check_generated():
     assert any(name.endswith("_join") for name in names), names
 
 
+def check_renamed_pieces():
+    """A piece may be given a name that would end a comment, or the one that the check itself uses."""
+    for name in ["a*/b", "a/*b", "it's", "tablesplit_permit"]:
+        orders(30, ["München", "Nürnberg", "Köln"])
+        os.renames("pieces/by_zip.csv", f"pieces/{name}.csv")
+        with open("pieces/schema.json", encoding="utf-8") as file:
+            description = file.read().replace("by_zip.csv", f"{name}.csv")
+        with open("pieces/schema.json", "w", encoding="utf-8") as file:
+            file.write(description)
+        assert name in check_script(loading.succeed(*loading.sql_command([])), random.Random(1))
+
+
+def check_one_connection():
+    """A temporary table would get the rows. Once it's gone, the same connection takes the script."""
+    script = orders(30, ["München", "Nürnberg", "Köln"]).decode()
+    with contextlib.closing(sqlite3.connect(":memory:")) as database:
+        database.execute("CREATE TEMP TABLE by_zip (zip, city)")
+        with contextlib.suppress(sqlite3.IntegrityError):
+            database.executescript(script)
+        assert database.execute("SELECT * FROM by_zip").fetchall() == []
+        database.executescript("DROP TABLE by_zip;" + script)
+        assert database.execute("SELECT count(city) FROM original").fetchall() == [(30,)]
+
+
+def check_lock_lifted():
+    """Another load holds the database at first, and commits a name while this one is under way."""
+    start, rest = orders(30, ["München", "Nürnberg", "Köln"]).split(b"\nCREATE TABLE", 1)
+    start_database("")
+    with contextlib.closing(sqlite3.connect("x.db")) as other:
+        other.executescript("BEGIN EXCLUSIVE; CREATE TABLE original (a);")
+        with subprocess.Popen(["sqlite3", "x.db"], stdin=subprocess.PIPE, stderr=subprocess.PIPE) as shell:
+            shell.stdin.write(start + b"\n.end_of_start\n")
+            shell.stdin.flush()
+            assert any(b"end_of_start" in line for line in shell.stderr)
+            other.commit()
+            before = saved_bytes()
+            shell.communicate(b"CREATE TABLE" + rest)
+    assert shell.returncode != 0 and saved_bytes() == before
+
+
 check_second_export()
 check_generated()
+check_renamed_pieces()
+check_one_connection()
+check_lock_lifted()
