@@ -829,6 +829,16 @@ test "--null can't be empty, and is only for sql" with scenarios {
   })
 }
 
+test "one cell in Latin-1 doesn't garble the others" with scenarios {
+  input = concat(["city\nMünchen\nNürnberg\nN", [0xfc], "rnberg\nKöln\n"])
+  with_tool(() => {
+    write_file("in", input)
+    expect run_command("split in pieces").exit_code == 0
+    rows = "(1,'München'),\n(2,'Nürnberg'),\n(3,'Nürnberg'),\n(4,'Köln')\n"
+    expect run_command("sql pieces").stdout.contains(rows)
+  })
+}
+
 test "sql refuses pieces just as join does" with scenarios {
   with_tool(() => {
     write_file("in", furniture_orders())
