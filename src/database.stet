@@ -196,6 +196,11 @@ fn load(dialect: Dialect, spelling: [u8], is_latin1: Bool, nulls: Nulls) -> Text
         if is_latin1 { named == names.from_latin1(spelling) } else { named.bytes == spelling }
       }))
 
+  // A cell that's valid UTF-8 is never loaded as other text.
+  claim if result is some(text) and dialect.text_of(spelling).utf8() is some(written) {
+    text == written
+  }
+
   // Any other cell gets the value that it has without them.
   claim result is none or result == decode(dialect, spelling, is_latin1)
 

@@ -120,15 +120,18 @@ fn eager_lookups(sample: Sample) -> List<Lookup> {
   lookups
 }
 
+// Whether two rows have the key of a lookup table, and differ in its other columns.
+fn has_clash(rows: [List<Text?>], lookups: [Lookup]) -> Bool {
+  lookups.any(lookup => rows.any(a => rows.any(b => {
+    lookup.key.all(at => a[at] == b[at]) and lookup.moved.any(at => a[at] != b[at])
+  })))
+}
+
 test "just the named cells become NULL, unless two rows with one key then differ" (sample: Sample) {
   nulls: Nulls = each(["Aachen"], ["7"], ["7", "Aachen"])
   (rows, lookups) = (loaded_rows(sample, nulls), eager_lookups(sample))
   files = folders.planned(sample.text(), lookups)
-  has_clash = lookups.any(lookup => rows.any(a => rows.any(b => {
-    lookup.key.all(at => a[at] == b[at]) and lookup.moved.any(at => a[at] != b[at])
-  })))
-
-  if has_clash {
+  if has_clash(rows, lookups) {
     expect from_pieces(files, nulls) fails Refusal { .. }
     return
   }
@@ -138,6 +141,50 @@ test "just the named cells become NULL, unless two rows with one key then differ
   for position, lookup in lookups {
     used = Set.of(rows.map(row => (lookup.key + lookup.moved).map(at => row[at])))
     expect made.tables[position + 1].row_count() == used.size
+  }
+}
+
+// A cell in a file of mixed encodings. In its spelling, ~ stands for the byte that's ü in Latin-1.
+table Word | spelling: Str | text: Str {
+  missing  | ""            | ""
+  ascii    | "u"           | "u"
+  utf8     | "ü"           | "ü"
+  latin1   | "~"           | "ü"
+  garbled  | "Ã¼"          | "Ã¼"
+  both     | "ü~"          | "Ã¼ü"
+  euro     | "€"           | "€"
+}
+
+// The first two columns of a row. Either may be in quotes.
+data MixedKey { words: [Word; 2], is_quoted: [Bool; 2] }
+
+test "each cell loads as it reads by itself, unless two rows with one key then differ" (
+  keys: List<MixedKey>,
+  labels: [Word; 7],
+) {
+  key: List<Size> = each([0], [0, 1])
+  nulls: Nulls = each([], ["ü"])
+  var input = "a,b,c,d\n", rows = List<List<Text?>>()
+  for mixed in keys {
+    label = labels[key.sum(at => Int(mixed.words[at])) % 7]
+    var spellings = List<Text>(), row = List<Text?>()
+    for at, word in [mixed.words[0], mixed.words[1], label, labels[Int(label)]] {
+      is_quoted = at < 2 and mixed.is_quoted[at] and word is not :missing
+      spellings.push(if is_quoted { "\"{word.spelling}\"" } else { word.spelling })
+      is_null = word is :missing or (not is_quoted and nulls.has(word.text))
+      row.push(if is_null { none } else { word.text })
+    }
+
+    input += spellings.join(",") + "\n"
+    rows.push(row)
+  }
+
+  lookups = [Lookup { key, moved: [2] }, Lookup { key: [2], moved: [3] }]
+  files = folders.planned(input.bytes.replace("~", [0xfc]), lookups)
+  if has_clash(rows, lookups) {
+    expect from_pieces(files, nulls) fails Refusal { .. }
+  } else {
+    expect_view(from_pieces(files, nulls), rows)
   }
 }
 
