@@ -1,11 +1,7 @@
 # Notes
 
 ## Open questions
-- What should `sql --null` do if it makes two keys of a table the same, and their rows differ? Say
-  `-998` is "refused" and `-999` is "not asked", or `NA` and a missing key have different labels.
-  Both keys would be NULL, so the view would repeat rows or give them the wrong label, against
-  rule 10. For now it refuses. Loading them would take a column that the original doesn't have, or
-  giving up that split.
+None.
 
 ## Rules that must always hold
 1. Joining the pieces gives me my file back byte for byte: every row, in order, duplicates included.
@@ -24,10 +20,13 @@
    for byte.
 10. Any script that I'm given loads in SQLite and in PostgreSQL, even with every key enforced. Its
     view, ordered by `row_number`, has every original row once, duplicates included, with no value
-    changed but as rule 12 says. SQLite may show `1.50` as `1.5`.
+    changed but as rule 12 says. SQLite may show `1.50` as `1.5`. This doesn't cover a schema.json
+    that was edited by hand.
 11. I never get a script from pieces that `join` would refuse.
 12. In a script made with `--null`, the cells that I named are NULL, and no other value becomes NULL.
 13. A script that meets a name that's taken leaves my database as it was.
+14. A cell that's valid UTF-8 is never loaded as other text, whatever else is in its column.
+15. If `--null` gives two rows of a table one key and they differ, there's no script.
 
 ## Other rules
 - Space means the bytes of the tables, with their headers. schema.json and report.txt don't count,
@@ -85,8 +84,7 @@
   a temporary one. A trigger's name doesn't count, and nor do the names of the script's constraints.
 - A number's digits include the zero of `0.5`. `1` and `1.0` are one number written in two ways, but
   `1` and `"1"` aren't.
-- Whether a column is read as Latin-1 is decided for the whole column, and apart from its heading.
-  The cells that `--null` names count toward that.
+- Only `sql` takes a text in UTF-8 and in Latin-1 for one value. The search and the pieces go by bytes.
 - With `--null NA`, a key that the original writes both as `NA` and as `"NA"` gets two rows in its
   table, one for NULL and one for the text. Rows that `--null` makes the same are loaded once.
 - A missing key finds its row in the view. A table with such a key gets an extra index for that,
@@ -94,4 +92,4 @@
 - `sql` goes by the pieces themselves, and not by `rows`, `referenced_by` or `has_missing` in
   schema.json, which `join` doesn't check either.
 - A row that was added to a piece by hand is loaded, and counts toward its columns' types. It's
-  refused if it breaks a foreign key, or would have the original's UTF-8 read as Latin-1.
+  refused if it breaks a foreign key, or if its key reads as another row's and they differ.

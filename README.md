@@ -39,8 +39,8 @@ file, and prints an outline of the tables, their types and their keys. Read the 
 `original`, in the order of `row_number`. It keeps the rows whose key is missing, which a plain join
 loses.
 
-A missing value is NULL, and a column that isn't all UTF-8 is read as Latin-1. A column's type is the
-first that fits all its values:
+A missing value is NULL. Each cell is read by itself, as UTF-8 if all of it is valid UTF-8, and
+otherwise as Latin-1. A column's type is the first that fits all its values:
 
 | Type | Values |
 |-|-|
@@ -58,13 +58,14 @@ matches an earlier one but for ASCII case, gets `_2`, `_3` and so on. One over 6
     tmp/tablesplit sql tmp/pieces --null NA --null -999
 
 Case and spaces count, and a quoted `"NA"` stays the text NA. After `split --no-quotes`, no cell
-counts as quoted. TEXT can't be empty, and is compared with the cell as its column is read, in UTF-8
+counts as quoted. TEXT can't be empty, and is compared with the cell as it's read, in UTF-8
 or Latin-1. It applies to every column, but not to headings or `row_number`. The new NULLs count as
 missing for types and keys, and the pieces aren't changed.
 
 If that gives two rows of a table one key, as it does for `NA` and a missing key, they're loaded as
 one. If they still differ in another column, the view couldn't tell them apart, so `sql` names the
 table and the column, and refuses. Then leave that text out, or mend the original and split it again.
+The same goes for two keys that read the same because one is in UTF-8 and the other in Latin-1.
 
 | Option of `analyze` and `split` | |
 |-|-|
@@ -100,6 +101,8 @@ in 51 tables took 9 seconds and 1.5 GB.
   got a report of 450 MB.
 - schema.json grows when line endings keep changing. Six million rows (59 MB) that alternate LF and
   CR LF got 414 MB of it.
+- Latin-1 is a guess, and there's no warning. Windows' `€` and `–` aren't Latin-1, so they load as
+  control characters. A Latin-1 cell that happens to be valid UTF-8 is read as UTF-8.
 - The script needs SQLite 3.35 or PostgreSQL 12, or later. It was tried in 3.40 and 15.
 - The `sqlite3` shell turns CR LF in a column's name into LF. Values keep theirs.
 
@@ -112,9 +115,9 @@ in 51 tables took 9 seconds and 1.5 GB.
   at 338.
 - More than 250 MB in the longest values of all the columns together.
 
-Of pieces that were edited but still join, it refuses an added row that breaks a foreign key or isn't
-UTF-8 like its column, two columns with one name, and a file whose name starts with the word `pg` or
-`sqlite`, as in pg_class.csv, or has a line feed.
+Of pieces that were edited but still join, it refuses an added row that breaks a foreign key, two
+columns with one name, and a file whose name starts with the word `pg` or `sqlite`, as in
+pg_class.csv, or has a line feed.
 
 ## How sure is it?
 
@@ -150,11 +153,11 @@ words or SQL are only tested. So it isn't proved that a script loads, or that it
 - `sql` prints and saves nothing unless the folder has passed all of `join`'s checks, and the check
   against PostgreSQL's limits. That this last check is strict enough is only tested.
 - `sql` reads a cell as NULL just if it's missing, or has no quotes and is exactly a `--null` text.
-  Any other cell is read as it is without the option. Taking those texts from the command line,
-  decoding UTF-8 or Latin-1, and choosing between the two are only tested.
-- `--null` can give two rows of a lookup table the same key. While such a table is rebuilt, equal
-  rows become one, and rows that differ are refused, so neither replaces the other. Finding the
-  tables to rebuild, and giving them all of their rows, are only tested.
+  Any other cell is read as it is without the option, and one that's valid UTF-8 is read as just
+  that text. Taking those texts from the command line, and decoding Latin-1, are only tested.
+- `--null` or mixed encodings can give two rows of a lookup table the same key. While such a table is
+  rebuilt, equal rows become one, and rows that differ are refused, so neither replaces the other.
+  Finding the tables to rebuild, and giving them all of their rows, are only tested.
 - The names that are chosen for a script's columns and tables have 1 to 63 bytes, and differ by more
   than ASCII case. A name is only changed if it's illegal or taken. Which names are illegal is only
   tested.
@@ -181,6 +184,8 @@ words or SQL are only tested. So it isn't proved that a script loads, or that it
 - With `--null`, the view has NULL for just the named and the missing cells, and the pieces are
   refused just if two rows with one key differ. That's on generated files whose keys mix `NA`, `"NA"`
   and missing values, and on 300,000 rows. So far those scripts have only been run in SQLite.
+- In generated files that mix UTF-8 and Latin-1 in their keys, the tables join to each cell as it
+  reads by itself, or are refused just if two rows with one key differ.
 - If a table, a view or an index has any of a script's names, SQLite's file keeps its bytes. That's
   through `sqlite3` with no options, and through programs that stop at an error or carry on. The
   lines that see to it are comments to PostgreSQL, which has only been checked against a model.

@@ -40,7 +40,7 @@ pub fn SqlTable.has_missing_key(self) -> Bool { @key().any(field => field.has_mi
 data Piece { file: Text, labels: List<Text>, key_size: Size, contents: Table }
 
 // How a column is loaded, in every table that has it.
-data Reading { name: Text, sql_type: SqlType, is_latin1: Bool }
+data Reading { name: Text, sql_type: SqlType }
 
 // The texts that are loaded as NULL where they have no quotes around them.
 pub type Nulls = List<Text>
@@ -62,8 +62,6 @@ pub fn from_pieces(files: Files, nulls: Nulls = []) -> Database {
   readings = Map.of_pairs(parallel.filled_by(labels.size, position => {
     (labels[position], choose_reading(pieces, labels[position], column_names[position], nulls))
   }))
-
-  check_encodings(files, described, readings)
 
   var namespace = Namespace()
   _ = namespace.add(view_name)
@@ -87,16 +85,22 @@ pub fn from_pieces(files: Files, nulls: Nulls = []) -> Database {
     })
   }
 
-  // With NA named, a lookup's keys NA and missing become one. And its one row for NA and "NA" has
-  // to become two. Only the joined rows show which of those spellings go with which key.
-  if pieces.any(piece => piece.has_named_key(readings, nulls)) {
+  // With NA named, a lookup's keys NA and missing become one, as a key in UTF-8 and in Latin-1 do.
+  // And its one row for NA and "NA" has to become two. Only the joined rows show which of those
+  // spellings go with which key.
+  causes = pieces.map(piece => piece.causes_of_new_keys(nulls))
+  if causes.any(own => not own.is_empty()) {
     joined = join.joined_table(files, described, labels)
     for position, piece in pieces {
-      if not piece.has_named_key(readings, nulls) { continue }
-      made[position].rekey(piece.labels.map(label => {
+      if causes[position].is_empty() { continue }
+      fields = piece.labels.map(label => {
         column = joined.columns[labels.find(label) else panic("every column has a label")]
         readings[label].field(joined.dialect, column, nulls)
-      }))
+      })
+
+      made[position].rekey(fields) catch refused {
+        fail Refusal { reason: "with {causes[position].join(" and ")}, {refused.reason}" }
+      }
     }
   }
 
@@ -163,37 +167,27 @@ fn choose_reading(pieces: [Piece], label: Str, name: Str, nulls: Nulls) -> Readi
     }
   }
 
-  is_latin1 = spellings.any(spelling => spelling.utf8() is none)
   dialect = pieces[0].contents.dialect
-  values = spellings.filter_map(spelling => load(dialect, spelling, is_latin1, nulls))
-  Reading { name, sql_type: sql_types.type_of(values), is_latin1 }
+  values = spellings.filter_map(spelling => load(dialect, spelling, nulls))
+  Reading { name, sql_type: sql_types.type_of(values) }
 }
 
-// A row that was added to a piece mustn't change how the original's own values are read.
-fn check_encodings(files: Files, described: Schema, readings: Map<Text, Reading>) {
-  if described.lookups.is_empty() or not readings.any((_, reading) => reading.is_latin1) { return }
-  for position, column in join.joined_table(files, described, described.original.columns).columns {
-    label = described.original.columns[position]
-    if readings[label].is_latin1
-        and column.codes.all(code => column.spellings[code].utf8() is not none)
-        and column.codes.any(code => not column.spellings[code].is_ascii()) {
-      fail Refusal { reason: "the column {label} is UTF-8, but a row that was added to it isn't" }
-    }
-  }
-}
-
-fn decode(dialect: Dialect, spelling: [u8], is_latin1: Bool) -> Text? {
-  :text(bytes) = dialect.value(spelling) else return none
-  if is_latin1 { names.from_latin1(bytes) } else { bytes.utf8() else panic("its column is UTF-8") }
+// Each cell is read by itself, as UTF-8 or else as Latin-1.
+fn decode(dialect: Dialect, spelling: [u8]) -> Text? {
+  if dialect.value(spelling) is :text(bytes) { names.decode(bytes) } else { none }
 }
 
 // Returns the value that the database gets for a cell.
-fn load(dialect: Dialect, spelling: [u8], is_latin1: Bool, nulls: Nulls) -> Text? {
+fn load(dialect: Dialect, spelling: [u8], nulls: Nulls) -> Text? {
   // A cell is NULL just if it's missing, or has no quotes and is exactly one of `nulls`.
   claim (result is none)
     == (spelling.size == 0
       or (not dialect.opens_quote(spelling) and any named in nulls {
-        if is_latin1 { named == names.from_latin1(spelling) } else { named.bytes == spelling }
+        if spelling.utf8() is none {
+          named == names.from_latin1(spelling)
+        } else {
+          named.bytes == spelling
+        }
       }))
 
   // A cell that's valid UTF-8 is never loaded as other text.
@@ -202,14 +196,14 @@ fn load(dialect: Dialect, spelling: [u8], is_latin1: Bool, nulls: Nulls) -> Text
   }
 
   // Any other cell gets the value that it has without them.
-  claim result is none or result == decode(dialect, spelling, is_latin1)
+  claim result is none or result == decode(dialect, spelling)
 
-  text = try decode(dialect, spelling, is_latin1)
+  text = try decode(dialect, spelling)
   if not dialect.is_quoted(spelling) and nulls.has(text) { none } else { text }
 }
 
 fn Reading.field(self, dialect: Dialect, column: Column, nulls: Nulls) -> Field {
-  values = column.spellings.map(spelling => load(dialect, spelling, @is_latin1, nulls))
+  values = column.spellings.map(spelling => load(dialect, spelling, nulls))
   Field { name: @name, sql_type: @sql_type, values, codes: column.codes }
 }
 
@@ -219,17 +213,32 @@ fn Piece.fields(self, readings: Map<Text, Reading>, nulls: Nulls) -> List<Field>
   })
 }
 
-// Whether its key has one of these texts, with or without quotes.
-fn Piece.has_named_key(self, readings: Map<Text, Reading>, nulls: Nulls) -> Bool {
-  if nulls.is_empty() { return false }
-  for position, label in @labels[..@key_size] {
-    for spelling in @contents.columns[position].spellings {
-      value = decode(@contents.dialect, spelling, readings[label].is_latin1)
-      if value is some(text) and nulls.has(text) { return true }
-    }
+// Why its keys, once they're loaded, may not be one for each of its rows.
+fn Piece.causes_of_new_keys(self, nulls: Nulls) -> List<Text> {
+  (dialect, key) = (@contents.dialect, @contents.columns[..@key_size])
+  var causes = List<Text>()
+  if key.any(column => has_named_text(dialect, column, nulls)) { causes.push("--null") }
+  if key.any(column => has_text_in_both_encodings(dialect, column)) {
+    causes.push("a key in both UTF-8 and Latin-1")
   }
 
-  false
+  causes
+}
+
+// It counts with or without quotes.
+fn has_named_text(dialect: Dialect, column: Column, nulls: Nulls) -> Bool {
+  not nulls.is_empty()
+    and column.spellings.any(
+      spelling => decode(dialect, spelling) is some(text) and nulls.has(text)
+    )
+}
+
+fn has_text_in_both_encodings(dialect: Dialect, column: Column) -> Bool {
+  latin1 = column.spellings.filter(spelling => spelling.utf8() is none)
+  texts = Set.of(latin1.filter_map(spelling => decode(dialect, spelling)))
+  not texts.is_empty() and column.spellings.any(spelling => {
+    spelling.utf8() is not none and decode(dialect, spelling) is some(text) and texts.has(text)
+  })
 }
 
 // Gives the table one row for each key that it or `joined` has. That has the same columns.
@@ -269,7 +278,7 @@ fn clash(own: SqlTable, a: [Text?], b: [Text?]) -> Refusal {
   key = a[..own.key_size].map(value => value else "NULL").join(", ")
   position = List.filled_by(a.size, at => a[at] == b[at]).find(false) else panic("they differ")
   Refusal {
-    reason: "with --null, two rows of {own.name} have ({own.key_names()}) = ({key}), "
+    reason: "two rows of {own.name} have ({own.key_names()}) = ({key}), "
       + "but differ in {own.fields[position].name}",
   }
 }

@@ -12,11 +12,11 @@ test "a missing value is NULL, an empty one is text, and quotes are taken off" {
   expect made.view_columns == ["row_number", "a", "b"]
 }
 
-test "a column that isn't all UTF-8 is all read as Latin-1, in each table that has it" {
-  input = concat(["k,v\nü,ä\n", [0xfc], ",ö\n"])
+test "a cell that isn't all UTF-8 is all read as Latin-1, in each table that has it" {
+  input = concat(["k,v\nü,ä\n", [0xfc], "ü,ö\n"])
   made = from_pieces(folders.planned(input, [Lookup { key: [0], moved: [1] }]))
-  expect made.tables[0].rows() == [["1", "Ã¼"], ["2", "ü"]]
-  expect made.tables[1].rows() == [["Ã¼", "ä"], ["ü", "ö"]]
+  expect made.tables[0].rows() == [["1", "ü"], ["2", "üÃ¼"]]
+  expect made.tables[1].rows() == [["ü", "ä"], ["üÃ¼", "ö"]]
 }
 
 test "a cell is NULL if it's exactly a named text, with no quotes" {
@@ -26,10 +26,10 @@ test "a cell is NULL if it's exactly a named text, with no quotes" {
   expect made.view_columns == ["row_number", "NA", "b"]
 }
 
-test "a named text is compared with a cell as its whole column is read" {
-  files = folders.planned(concat(["utf8,latin1\n·,·\n7,", [0xb7], "\n"]))
-  expect from_pieces(files, ["·"]).tables[0].rows() == [["1", none, "Â·"], ["2", "7", none]]
-  expect from_pieces(files, ["Â·"]).tables[0].rows() == [["1", "·", none], ["2", "7", "·"]]
+test "a named text is compared with a cell as that cell is read" {
+  files = folders.planned(concat(["utf8,mixed\n·,·\n7,", [0xb7], "\n"]))
+  expect from_pieces(files, ["·"]).tables[0].rows() == [["1", none, none], ["2", "7", none]]
+  expect from_pieces(files, ["Â·"]).tables[0].rows() == [["1", "·", "·"], ["2", "7", "·"]]
 }
 
 test "a file with no rows has columns of text that can't be missing" {
@@ -180,7 +180,7 @@ test "each cell loads as it reads by itself, unless two rows with one key then d
   }
 
   lookups = [Lookup { key, moved: [2] }, Lookup { key: [2], moved: [3] }]
-  files = folders.planned(input.bytes.replace("~", [0xfc]), lookups)
+  files = folders.planned(with_latin1(input), lookups)
   if has_clash(rows, lookups) {
     expect from_pieces(files, nulls) fails Refusal { .. }
   } else {
@@ -188,9 +188,12 @@ test "each cell loads as it reads by itself, unless two rows with one key then d
   }
 }
 
+// Each ~ becomes the byte that's ü in Latin-1.
+fn with_latin1(text: Str) -> List<u8> { text.bytes.replace("~", [0xfc]) }
+
 fn lookup_rows(input: Str, key: List<Size>, nulls: Nulls) -> List<List<Text?>> {
   lookups = [Lookup { key, moved: [Size(key.size)] }]
-  from_pieces(folders.planned(input, lookups), nulls).tables[1].rows()
+  from_pieces(folders.planned(with_latin1(input), lookups), nulls).tables[1].rows()
 }
 
 test "a key that's named only where it has no quotes gets a row for each reading" {
@@ -219,6 +222,17 @@ test "rows that get one key but still differ are refused" {
   expect lookup_rows("a,b,v\nNA,1,x\n,1,y\n", [0, 1], ["NA"]) fails Refusal {
     reason: "with --null, two rows of by_a_b have (a, b) = (NULL, 1), but differ in v",
   }
+}
+
+test "keys that read the same are loaded once if their rows do, and are refused otherwise" {
+  expect lookup_rows("k,v\nü,~\nu,x\n\"~\",ü\n", [0], []) == [["ü", "ü"], ["u", "x"]]
+  expect lookup_rows("k,v\nü,NA\n~,\n", [0], ["NA"]) == [["ü", none]]
+  expect lookup_rows("a,b,v\n1,ü,x\n2,~,y\n", [0, 1], []) == [["1", "ü", "x"], ["2", "ü", "y"]]
+
+  clash = "a key in both UTF-8 and Latin-1, two rows of by_k have (k) = (ü), but differ in v"
+  input = "k,v\nü,x\n~,y\nNA,z\n"
+  expect lookup_rows(input, [0], []) fails Refusal { reason: "with {clash}" }
+  expect lookup_rows(input, [0], ["NA"]) fails Refusal { reason: "with --null and {clash}" }
 }
 
 // The join accepts each of the changes that the tests below make to these.
@@ -255,20 +269,16 @@ test "a row that was added is loaded, and counts toward a type everywhere" {
   expect made.outline().contains("by_id\n  id TEXT\n  zip BIGINT\n  UNIQUE (id)\n")
 }
 
-test "a row that was added can't break a foreign key, or change an encoding" {
+test "a row that was added can't break a foreign key" {
   expect from_pieces(changed(customers(), "by_id.csv", "2,90\n", "2,90\n3,70\n")) fails Refusal {
     reason: "row 3 of by_id has a key that by_zip lacks",
   }
+}
 
-  expect from_pieces(changed(customers(), "by_zip.csv", "90,", concat([
-    "50,K",
-    [0xf6],
-    "ln\n90,",
-  ]))) fails Refusal { reason: "the column city is UTF-8, but a row that was added to it isn't" }
-  expect from_pieces(changed(customers(), "by_zip.csv", "90,", concat([
-    [0xf6],
-    ",Ulm\n90,",
-  ]))) succeeds
+test "a row that was added in Latin-1 is loaded, and changes no other" {
+  files = changed(customers(), "by_zip.csv", "90,", with_latin1("50,M~nster\n~,Ulm\n90,"))
+  expect from_pieces(files).tables[2].rows()
+    == [["80", "München"], ["50", "Münster"], ["ü", "Ulm"], ["90", "Fürth"]]
 }
 
 fn with_column(label: Str) -> Files {

@@ -79,7 +79,7 @@ fn Options.search(self) -> Search {
   Search { tries_pairs: not @no_pairs, max_exceptions: @max_exceptions }
 }
 
-// An argument that isn't UTF-8 is read as Latin-1, as a column is.
+// An argument that isn't UTF-8 is read as Latin-1, as a cell is.
 fn SqlOptions.null_texts(self) -> Nulls {
   @nulls.map(argument => names.decode(system.raw_name_bytes(argument.text())))
 }

@@ -112,7 +112,7 @@ def sql_command(nulls):
 
 def split(header, rows, *options, encoding="utf-8"):
     shutil.rmtree("pieces", ignore_errors=True)
-    with open("in.csv", "w", newline="", encoding=encoding) as out:
+    with open("in.csv", "w", newline="", encoding=encoding, errors="surrogateescape") as out:
         out.writelines(",".join(map(spelling, row)) + "\n" for row in [header, *rows])
     succeed(os.environ["PROGRAM"], "split", "-d", ",", *options, "in.csv", "pieces")
 
@@ -236,6 +236,22 @@ def check_values(database):
     check(database, ["Straße", "b"], [["Süd", "ÿ\x80"], [None, "\xa0"]] * 9, encoding="latin-1")
 
 
+def check_encodings(database):
+    """One row of 10,000 is in Latin-1, in a table's key and in what that determines."""
+    places = [["München", "an der Isar in Südbayern"], ["Nürnberg", "nördlich der Donau"], ["Köln", "am Rhein"]]
+    header, rows = ["city", "place"], [places[row % 3] for row in range(10_000)]
+    written = list(rows)
+    written[4] = [cell.encode("latin-1").decode(errors="surrogateescape") for cell in rows[4]]
+    split(header, written)
+    assert "PRIMARY KEY (city)" in check_pieces(database, header, rows)[0]
+
+    written[4][1] = "an der Pegnitz"
+    split(header, written)
+    done = subprocess.run(sql_command([]), capture_output=True)
+    assert (done.returncode, done.stdout) == (1, b""), done
+    assert "by_city have (city) = (Nürnberg), but differ in place" in done.stderr.decode(), done
+
+
 def check_names(database):
     staying = [name for name in AWKWARD if len(name) < 64] + ["order", "main", "original", "rowid", "oid", "XMAX"]
     renamed = {name: name + "_2" for name in ["tableoid", "xmin", "cmin", "xmax", "cmax", "ctid", "True", "false"]}
@@ -334,6 +350,7 @@ def check_large(database, row_count):
 
 def check_all(database):
     check_values(database)
+    check_encodings(database)
     check_names(database)
     check_generated(database)
     check_nulls(database)
