@@ -762,6 +762,16 @@ test "there's no script if --null would leave two rows with one key" with scenar
   })
 }
 
+test "there's no script if two named codes have different labels" with scenarios {
+  incomes = ["-998,refused to answer", "-999,was not asked at all", "1200,stated by the person"]
+  input = "id,income,label\n" + List.filled_by(12, row => "{row + 1},{incomes[row % 3]}\n").join("")
+  with_tool(() => {
+    write_pieces(input)
+    expect run_command("sql pieces --null -998 --null -999")
+      == refusal("with --null, two rows of by_income have (income) = (NULL), but differ in label")
+  })
+}
+
 test "--null leaves headings, quoted cells and other spellings alone" with scenarios {
   input = """
     NA,country,lower,spaced,blank,all,mixed
