@@ -883,3 +883,96 @@ test "whatever fails, the script is whole or absent" with scenarios {
     check_all_or_nothing("sql out -o load.sql")
   })
 }
+
+fn expect_report(lines: [Text], expected: Str) {
+  with_tool(() => {
+    write_file("in", lines.join("\n") + "\n")
+    expect run_command("analyze in") == CommandResult { stdout: expected }
+  })
+}
+
+fn people() -> List<Text> {
+  facts = [
+    "DE,2025,9189948,6330159,9036998",
+    "IT,2024,2495477,6330159,5568605",
+    "FR,2026,3840213,6678731,4021917",
+    "DE,2026,5597553,5882549,8886647",
+    "FR,2024,7774462,3457968,2888449",
+    "IT,2025,9643267,9435995,7062048",
+    "FR,2025,7325022,9921315,4009769",
+    "DE,2024,3840213,9760967,8609138",
+    "IT,2026,2058789,6967635,4009769",
+  ]
+  var lines: List<Text> = ["id,country,year,gdp,births,deaths"]
+  for row, digit in "012034546344556728881177230736156820".bytes {
+    lines.push("{row + 1},{facts[digit - '0']}")
+  }
+
+  lines
+}
+
+test "every pair that identifies a country's year is listed" with scenarios {
+  expect_report(people(), """
+    36 rows of 6 columns, separated by ','
+
+    The best splits save 563 bytes
+      (country, year) -> gdp, births, deaths
+
+    Unique keys, which determine every other column
+      id
+
+    Dependencies
+      (country, year) -> gdp, births, deaths  [9 keys]
+      (country, gdp) -> year, births, deaths  [9 keys]
+      (country, births) -> year, gdp, deaths  [9 keys]
+      (country, deaths) -> year, gdp, births  [9 keys]
+      (year, gdp) -> country, births, deaths  [9 keys]
+      (year, births) -> country, gdp, deaths  [9 keys]
+      (year, deaths) -> country, gdp, births  [9 keys]
+      (gdp, births) -> country, year, deaths  [9 keys]
+      (gdp, deaths) -> country, year, births  [9 keys]
+      (births, deaths) -> country, year, gdp  [9 keys]
+
+    """)
+}
+
+test "one slip in a year's figures is listed under each such pair" with scenarios {
+  var lines = people()
+  lines[36] = "36,DE,2025,9189948,6330159,1"
+  expect_report(lines, """
+    36 rows of 6 columns, separated by ','
+
+    The best splits save 427 bytes
+      (country, deaths) -> year, gdp, births
+
+    Unique keys, which determine every other column
+      id
+
+    Dependencies
+      (country, year) -> gdp, births  [9 keys]
+      (country, gdp) -> year, births  [9 keys]
+      (country, births) -> year, gdp  [9 keys]
+      (year, gdp) -> country, births  [9 keys]
+      (year, births) -> country, gdp  [9 keys]
+      (gdp, births) -> country, year  [9 keys]
+      (country, deaths) -> year, gdp, births  [10 keys]
+      (year, deaths) -> country, gdp, births  [10 keys]
+      (gdp, deaths) -> country, year, births  [10 keys]
+      (births, deaths) -> country, year, gdp  [10 keys]
+
+    Dependencies that a few rows spoil, and that no split uses
+      (country, year) -> deaths, but for 1 row
+        line 37: (DE, 2025) -> 1, not 9036998 as on line 2 and 2 more
+      (country, gdp) -> deaths, but for 1 row
+        line 37: (DE, 9189948) -> 1, not 9036998 as on line 2 and 2 more
+      (country, births) -> deaths, but for 1 row
+        line 37: (DE, 6330159) -> 1, not 9036998 as on line 2 and 2 more
+      (year, gdp) -> deaths, but for 1 row
+        line 37: (2025, 9189948) -> 1, not 9036998 as on line 2 and 2 more
+      (year, births) -> deaths, but for 1 row
+        line 37: (2025, 6330159) -> 1, not 9036998 as on line 2 and 2 more
+      (gdp, births) -> deaths, but for 1 row
+        line 37: (9189948, 6330159) -> 1, not 9036998 as on line 2 and 2 more
+
+    """)
+}
