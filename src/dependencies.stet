@@ -6,7 +6,13 @@ import ./groups { Groups, Key, Sorter, agree, same_key, spelled_alike, vouches }
 import ./spoilers { Tally }
 import ./tables { Code, Row, Table }
 
-pub data Search { tries_pairs: Bool = true, max_exceptions: Size? = none }
+pub data Search {
+  tries_pairs: Bool = true,
+  max_exceptions: Size? = none,
+  // A shortcut takes time to prepare, so it waits until there's work to save. These never change
+  // what's found, and the tests lower them.
+  reads_per_sort: Size = 8,  // the cells to read for each that a precedent has to sort
+}
 
 // What one key determines. It leaves out the columns that a part of the key determines by itself.
 pub data Finding {
@@ -167,7 +173,7 @@ fn find_constants(source: Table, search: Search, all_rows: Groups) -> Finding {
   claim result.key == [] and result.is_exact(source)
 
   var audit = Audit(source, search, [], [], _ => false), sorter = Sorter(source)
-  audit.check(source, all_rows, none, edit sorter)
+  audit.check(source, all_rows, none, Precedent {}, edit sorter)
   prove every column: Size {
     agree_in(all_rows, all_rows.size(), source, column) == determines(source, [], column)
   } by {
@@ -212,7 +218,7 @@ fn Inquiry.examine_single(self, findings: Findings, all_rows: Groups, column: Si
   })
 
   key_groups = sorter.refine(all_rows, key_codes)
-  audit.check(@source, key_groups, @whole_rows, edit sorter)
+  audit.check(@source, key_groups, @whole_rows, Precedent {}, edit sorter)
   prove every other: Size {
     agree_in(key_groups, key_groups.size(), @source, other) == determines(@source, [column], other)
   } by {
@@ -227,6 +233,9 @@ fn Inquiry.examine_single(self, findings: Findings, all_rows: Groups, column: Si
   })
 }
 
+// The leads are dealt out into this many shares, which run side by side.
+const share_count = 32
+
 fn Inquiry.find_pairs(self, findings: Findings) -> List<Finding> {
   proved require findings.are_exact(@source) and findings.singles.size == @source.columns.size
   claim every pair in result { is_pair(@source, pair.key) and pair.is_exact(@source) }
@@ -234,13 +243,17 @@ fn Inquiry.find_pairs(self, findings: Findings) -> List<Finding> {
     every a in 0..b { covers(result, @source, a, b) }
   }
 
-  by_lead = parallel.filled_by(@source.columns.size, lead => @examine_pairs(findings, lead))
-  prove every lead, found in by_lead { @has_pairs_of(findings, lead, found) }
-  pairs = in_order(by_lead)
+  shares = parallel.filled_by(share_count, share => @examine_share(findings, share))
+  prove every lead in 0..@source.columns.size {
+    @has_pairs_of(findings, lead, shares[lead % share_count])
+  }
+
+  pairs = in_order(shares)
   prove every b in 0..@source.columns.size {
     every a in 0..b { covers(pairs, @source, a, b) }
   } by {
-    prove covers(by_lead[a], @source, a, b) or covers(by_lead[b], @source, a, b)
+    prove covers(shares[a % share_count], @source, a, b)
+      or covers(shares[b % share_count], @source, a, b)
   }
 
   pairs
@@ -254,11 +267,32 @@ fn in_order(lists: [List<Finding>]) -> List<Finding> {
   lists.flat_map(list => list).sorted_by(finding => (finding.key[0], finding.key[1]))
 }
 
+// Examines the pairs of each lead in one share. They hand a precedent on from one to the next.
+fn Inquiry.examine_share(self, findings: Findings, share: Size) -> List<Finding> {
+  proved require findings.are_exact(@source) and findings.singles.size == @source.columns.size
+  claim @has_share(findings, share, @source.columns.size, result)
+
+  var found = List<Finding>(), precedent = Precedent {}
+  for lead in 0..@source.columns.size {
+    invariant precedent.is_sound(@source) and @has_share(findings, share, lead, found)
+
+    if lead % share_count == share { found.append(@examine_pairs(findings, lead, edit precedent)) }
+  }
+
+  found
+}
+
 // Examines the pairs in which `lead` is the column that repeats less, so that it has the fewer rows
 // to split.
-fn Inquiry.examine_pairs(self, findings: Findings, lead: Size) -> List<Finding> {
+fn Inquiry.examine_pairs(
+  self,
+  findings: Findings,
+  lead: Size,
+  edit precedent: Precedent,
+) -> List<Finding> {
   proved require findings.are_exact(@source) and findings.singles.size == @source.columns.size
-  claim @has_pairs_of(findings, lead, result)
+  proved require precedent.is_sound(@source)
+  claim @has_pairs_of(findings, lead, result) and precedent.is_sound(@source)
 
   // A constant column adds nothing to another, and a file may have thousands of them.
   if findings.constants.fixed.has(lead) {
@@ -273,8 +307,9 @@ fn Inquiry.examine_pairs(self, findings: Findings, lead: Size) -> List<Finding> 
 
   lead_groups = Groups.of(@source, [lead])
   lead_finding = findings.singles[lead]
-  var sorter = Sorter(@source), found = List<Finding>()
+  var sorter = Sorter(@source), found = List<Finding>(), cells_read = 0
   for other, other_finding in findings.singles {
+    invariant precedent.is_sound(@source)
     invariant every done in 0..other {
       if findings.leads(lead, done) { covers(found, @source, min(lead, done), max(lead, done)) }
     }
@@ -288,7 +323,20 @@ fn Inquiry.examine_pairs(self, findings: Findings, lead: Size) -> List<Finding> 
     }
 
     key: Key = [min(lead, other), max(lead, other)]
-    finding = @examine_pair(findings, key, lead_groups, other, edit sorter)
+    audit = @examine_pair(findings, key, lead_groups, other, precedent, edit sorter)
+    finding = audit.finish(suspect => audit.is_convinced(@source, suspect))
+    prove finding.is_exact(@source)
+
+    // The columns that are left may be read in full for each later pair too, so once they've cost
+    // much more than a precedent would, this pair becomes one.
+    cells_read += audit.cells_read(precedent)
+    sorted = key + audit.suspects
+      .filter(suspect => suspect.tally.exceptions > 0)
+      .map(suspect => suspect.column)
+    if cells_read > @search.reads_per_sort * sorted.size * @source.row_count() {
+      (precedent, cells_read) = (Precedent.of(@source, findings, finding, sorted), 0)
+    }
+
     if finding.fixed.size + finding.spoiled.size > 0 { found.push(finding) }
   }
 
@@ -303,17 +351,23 @@ fn Inquiry.examine_pair(
   key: Key,
   coarse: Groups,
   last: Size,
+  precedent: Precedent,
   edit sorter: Sorter,
-) -> Finding {
+) -> Audit {
   proved require findings.are_exact(@source) and findings.singles.size == @source.columns.size
   proved require is_pair(@source, key) and splits_into(coarse, @source, last, key)
-  claim result.key == key and result.is_exact(@source)
+  proved require precedent.is_sound(@source)
+  claim result.key == key and every column: Size {
+    result.is_clear(column)
+      == (findings.is_open(@source, key, column) and determines(@source, key, column))
+  }
 
   var audit = Audit(@source, @search, key, findings.parts_of(key), _ => false)
   var batch = Groups.empty()
-  var witness: [Code]? = none, next_review = 0
+  var witness: [Code]? = none, has_all = false, next_review = 0
   for index in 0..coarse.count() {
     invariant audit.key == key and audit.is_vouched_for(@source, witness)
+    invariant if has_all { audit.is_vouched_for(@source, precedent.codes) }
     invariant every column: Size {
       audit.is_clear(column)
         == (findings.is_open(@source, key, column)
@@ -323,11 +377,20 @@ fn Inquiry.examine_pair(
     // Fewer suspects may have a better witness. Looking for one is slow, so it's done ever less.
     if audit.repeats >= next_review {
       witness = @best_witness(findings, audit.suspects)
+      has_all = precedent.includes(last)
+        and audit.suspects.all(suspect => precedent.includes(suspect.column))
       next_review = 2 * audit.repeats + 1
     }
 
+    // Rows that are alike in `last` and in every suspect have one key, and no exception.
+    rows = coarse.get(index)
+    if has_all and agree(rows, precedent.codes) {
+      audit.repeats += rows.size - 1
+      continue
+    }
+
     batch.clear()
-    sorter.split(coarse.get(index), @source.columns[last].value_codes(), edit batch)
+    sorter.split(rows, @source.columns[last].value_codes(), edit batch)
     prove every column: Size {
       agree_in(batch, batch.size(), @source, column)
         == holds_among(coarse.members(index), @source, key, column)
@@ -335,16 +398,11 @@ fn Inquiry.examine_pair(
       batch_stands_for_group(coarse, index, batch, @source, last, key, column)
     }
 
-    audit.check(@source, batch, witness, edit sorter)
+    audit.check(@source, batch, witness, precedent, edit sorter)
     if audit.suspects.is_empty() { break }
   }
 
-  prove every column: Size {
-    audit.is_clear(column)
-      == (findings.is_open(@source, key, column) and determines(@source, key, column))
-  }
-
-  audit.finish(suspect => audit.is_convinced(@source, suspect))
+  audit
 }
 
 // Returns the codes of a *witness*: rows that agree in it agree in every suspect. Many pairs of a
@@ -371,11 +429,47 @@ fn Inquiry.best_witness(self, findings: Findings, suspects: [Suspect]) -> [Code]
   codes
 }
 
+// What an earlier pair has shown: rows that have one of these codes in common are spelled alike in
+// each column that it includes. If (country, year) fixes 200 figures, so does nearly any pair of
+// those figures, and no single column is a witness for them.
+type Precedent { codes: List<Code> = [], is_included: List<Bool> = [] }
+
+fn Precedent.includes(self, column: Size) -> Bool { @is_included.get(column) == true }
+
+// `sorted` has the finding's key, and any other columns to include that it doesn't determine.
+fn Precedent.of(source: Table, findings: Findings, finding: Finding, sorted: [Size]) -> Precedent {
+  proved require source.is_numbered() and findings.are_exact(source) and finding.is_exact(source)
+  proved require every part in finding.key { sorted.has(part) }
+  claim result.is_sound(source)
+
+  determined = findings.determined_by(finding)
+  codes = groups.row_codes(source, sorted)
+  prove every column: Size {
+    if determined.has(column) { vouches(codes, source, column) }
+  } by {
+    prove determines(source, finding.key, column)
+    key_vouches(source, codes, finding.key, column)
+  }
+
+  Precedent {
+    codes,
+    is_included: List.filled_by(source.columns.size, column => {
+      determined.has(column) or sorted.has(column)
+    }),
+  }
+}
+
 // A column that the key may yet turn out to determine, with at most `limit` exceptions.
 type Suspect { column: Size, limit: Size, tally: Tally = Tally {} }
 
 // The check of one key, as far as it has got.
-type Audit { key: Key, repeats: Size = 0, suspects: List<Suspect> }
+type Audit {
+  key: Key,
+  repeats: Size = 0,
+  suspects: List<Suspect>,
+  rows_read: Size = 0,    // those that no witness stood in for
+  rows_spared: Size = 0,  // those of them that a precedent did, in the columns that it includes
+}
 
 // A column that's listed as spoiled under a part is allowed no exception, unless `may_relist` it.
 fn Audit.new(
@@ -428,13 +522,24 @@ fn close(edit limits: List<Size?>, columns: [Size]) {
   for column in columns { limits[column] = none }
 }
 
-fn Audit.check(edit self, source: Table, batch: Groups, witness: [Code]?, edit sorter: Sorter) {
-  proved require @is_vouched_for(source, witness)
+fn Audit.check(
+  edit self,
+  source: Table,
+  batch: Groups,
+  witness: [Code]?,
+  precedent: Precedent,
+  edit sorter: Sorter,
+) {
+  proved require @is_vouched_for(source, witness) and precedent.is_sound(source)
   proved require every a: Row {
     if batch.joins(a, a) { a < source.row_count() }
   }
 
   claim @key == old @key and @is_vouched_for(source, witness)
+  claim if (old self).is_vouched_for(source, precedent.codes) {
+    @is_vouched_for(source, precedent.codes)
+  }
+
   claim every column: Size {
     @is_clear(column)
       == ((old self).is_clear(column) and agree_in(batch, batch.size(), source, column))
@@ -451,6 +556,9 @@ fn Audit.check(edit self, source: Table, batch: Groups, witness: [Code]?, edit s
     prove every row in rows { batch.joins(row, row) }
     if witness is some(codes) and agree(rows, codes) { continue }
 
+    has_precedent = not precedent.is_included.is_empty() and agree(rows, precedent.codes)
+    @rows_read += rows.size
+    if has_precedent { @rows_spared += rows.size }
     var has_ruled_out = false
     spec before = @suspects
     for at, edit suspect in @suspects {
@@ -461,6 +569,7 @@ fn Audit.check(edit self, source: Table, batch: Groups, witness: [Code]?, edit s
               and (i >= at or are_alike(rows, source, now.column)))
       }
 
+      if has_precedent and precedent.includes(suspect.column) { continue }
       codes = source.columns[suspect.column].codes
       if agree(rows, codes) { continue }
       edit tally = suspect.tally
@@ -473,6 +582,13 @@ fn Audit.check(edit self, source: Table, batch: Groups, witness: [Code]?, edit s
       @suspects.retain(suspect => suspect.tally.exceptions <= suspect.limit)
     }
   }
+}
+
+// How many cells it has read of the columns that are still suspects.
+fn Audit.cells_read(self, precedent: Precedent) -> Int {
+  @suspects.sum(
+    suspect => @rows_read - if precedent.includes(suspect.column) { @rows_spared } else { 0 }
+  )
 }
 
 fn Audit.is_convinced(self, source: Table, suspect: Suspect) -> Bool {

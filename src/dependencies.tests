@@ -117,6 +117,9 @@ test "a column that a pair determines doesn't vouch for one that's unrelated to 
   expect discover_in(text).fixed_by([0, 1]) == [2]
 }
 
+// Takes every shortcut, however small the file is.
+fn eager(max_exceptions: Size?) -> Search { Search { max_exceptions, reads_per_sort: 0 } }
+
 fn check_findings(export: Export, limit: FewExceptions?) {
   max_exceptions = limit.map(few => Size(few))
   expected = model.study(export, max_exceptions)
@@ -128,6 +131,7 @@ fn check_findings(export: Export, limit: FewExceptions?) {
     })
     .filter(finding => finding.key.size < 2 or finding.fixed.size + finding.spoiled.size > 0)
   expect discover_in(export.text(), Search { max_exceptions }).all() == expected
+  expect discover_in(export.text(), eager(max_exceptions)).all() == expected
   expect discover_in(export.text(), Search { max_exceptions, tries_pairs: false }).all()
     == expected.filter(finding => finding.key.size < 2)
 }
@@ -135,6 +139,16 @@ fn check_findings(export: Export, limit: FewExceptions?) {
 test "in a wide file, the shortcuts change nothing" (seed: u64, limit: FewExceptions?) {
   set_time_limit(120s)
   check_findings(wide.generate(seed, 16), limit)
+}
+
+// The model is too slow for files so wide that a share has several leads.
+test "a precedent from another lead changes nothing" {
+  set_time_limit(120s)
+  export = wide.generate(each(0, 1, 3), 2 * share_count)
+  expect export.width() > share_count
+  text = export.text()
+  expect discover_in(text, eager(2))
+    == discover_in(text, Search { max_exceptions: 2, reads_per_sort: 1 << 20 })
 }
 
 test "with few rows to go by, it lists just what the model does" {

@@ -97,17 +97,24 @@ pub spec fn vouches(codes: [Code], source: Table, column: Int) -> Bool {
 pub fn whole_row_codes(source: Table) -> List<Code> {
   claim every column: Size { vouches(result, source, column) }
 
+  row_codes(source, List.filled_by(source.columns.size, column => Size(column)))
+}
+
+// The same for just these columns.
+pub fn row_codes(source: Table, columns: [Size]) -> List<Code> {
+  claim every column in columns { vouches(result, source, column) }
+
   var duplicates = Groups.of(source, []), sorter = Sorter(source)
-  for at, column in source.columns {
+  for at, column in columns {
     invariant every a: Row {
       every b: Row {
         if duplicates.joins(a, b) {
-          every done in 0..at { spelled_alike(source, done, a, b) }
+          every done in columns[..at] { spelled_alike(source, done, a, b) }
         }
       }
     }
 
-    duplicates = sorter.refine(duplicates, column.codes)
+    duplicates = sorter.refine(duplicates, source.columns[column].codes)
   }
 
   var codes = List.filled_by(source.row_count(), row => Code(row))

@@ -19,6 +19,12 @@ spec fn Audit.is_vouched_for(self, source: Table, witness: [Code]?) -> Bool {
   }
 }
 
+spec fn Precedent.is_sound(self, source: Table) -> Bool {
+  every column, is_included in @is_included {
+    if is_included { vouches(@codes, source, column) }
+  }
+}
+
 spec fn are_alike(rows: [Row], source: Table, column: Size) -> Bool {
   every a in rows {
     every b in rows { spelled_alike(source, column, a, b) }
@@ -110,10 +116,30 @@ spec fn Inquiry.has_pairs_of(self, findings: Findings, lead: Size, found: [Findi
     }
 }
 
+// These are exact, and have the pairs of each lead in this share, up to `end`.
+spec fn Inquiry.has_share(
+  self,
+  findings: Findings,
+  share: Size,
+  end: Size,
+  found: [Finding],
+) -> Bool {
+  (every pair in found { is_pair(@source, pair.key) and pair.is_exact(@source) })
+    and every lead in 0..end {
+      if lead % share_count == share { @has_pairs_of(findings, lead, found) }
+    }
+}
+
 proof fn codes_vouch(source: Table, witness: Size, column: Size) {
   require source.is_numbered() and witness < source.columns.size
   require column == witness or determines(source, [witness], column)
   claim vouches(source.columns[witness].codes, source, column)
+}
+
+proof fn key_vouches(source: Table, codes: [Code], key: [Size], column: Size) {
+  require source.is_numbered() and determines(source, key, column)
+  require every part in key { vouches(codes, source, part) }
+  claim vouches(codes, source, column)
 }
 
 proof fn pair_adds_nothing(source: Table, lead: Size, other: Size) {
