@@ -32,3 +32,5 @@ def check(name, make, verdict):
 
 
 check("people", lambda rng: shapes.people(rng, ROWS, 100, 20, 200), "save 115,")
+check("survey", lambda rng: shapes.survey(rng, ROWS, 400, 10_000), "No split saves")
+check("flags", lambda rng: shapes.with_ids(shapes.flags(rng, ROWS, 399, 50)), "No split saves")

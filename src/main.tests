@@ -976,3 +976,70 @@ test "one slip in a year's figures is listed under each such pair" with scenario
 
     """)
 }
+
+test "questions that only the last rows answer are searched, in either order" with scenarios {
+  var rows = List<Text>()
+  ages = "223325222431342231335515313334324421313415434514125212435353415331412355323351333212"
+  for age in ages.chars { rows.push("{age},,,,") }
+  answers = """
+    3,3,3,6,3 4,3,3,6,3 2,1,2,3,2 1,2,2,4,2 1,3,3,6,3 5,2,1,3,2 5,1,1,2,1 4,1,2,3,2 1,1,2,3,2
+    2,1,1,2,1 5,2,1,3,2 3,2,3,5,3 3,1,3,4,3 4,2,2,4,2 4,2,3,5,3 2,3,1,4,3 1,1,1,2,1 1,3,2,5,3
+    4,1,1,2,1 3,3,2,5,3 2,3,3,6,3 2,2,1,3,2 5,2,2,4,2 2,3,1,4,3 4,1,3,4,3 1,2,1,3,2 2,2,3,5,3
+    4,2,3,5,3 3,1,3,4,3 2,3,2,5,3 1,3,1,4,3 4,1,3,4,3 3,1,2,3,2 2,3,1,4,3 4,2,2,4,2 5,3,2,5,9
+    """
+  for row in answers.words() { rows.push(row) }
+
+  (is_reversed, line, usual) = each((false, 121, 103), (true, 2, 8))
+  if is_reversed { rows.reverse() }
+  rows.insert(0, "age,q1,q2,sum,max")
+  expect_report(rows, """
+    120 rows of 5 columns, separated by ','
+
+    The best splits save 93 bytes
+      (q1, q2) -> sum
+
+    Dependencies
+      (q1, q2) -> sum  [10 keys]
+      (q1, sum) -> q2  [10 keys]
+      (q2, sum) -> q1  [10 keys]
+
+    Dependencies that a few rows spoil, and that no split uses
+      (q1, q2) -> max, but for 1 row
+        line {line}: (3, 2) -> 9, not 3 as on line {usual} and 2 more
+      (q1, sum) -> max, but for 1 row
+        line {line}: (3, 5) -> 9, not 3 as on line {usual} and 2 more
+      (q2, sum) -> max, but for 1 row
+        line {line}: (2, 5) -> 9, not 3 as on line {usual} and 2 more
+
+    """)
+}
+
+test "rare flags can fix one another" with scenarios {
+  var lines = List.filled_by(121, id => "{id},0,0,0,0")
+  lines[0] = "id,a,b,either,c"
+  for id in [52, 91, 119] { lines[id] = "{id},1,0,1,0" }
+  for id in [71, 120] { lines[id] = "{id},0,1,1,0" }
+  for (id, flags) in [(11, "1,0,1,1"), (31, "0,1,1,1"), (51, "1,1,1,0"), (101, "0,0,0,1")] {
+    lines[id] = "{id},{flags}"
+  }
+
+  expect_report(lines, """
+    120 rows of 5 columns, separated by ','
+
+    The best splits save 212 bytes
+      (a, b) -> either
+
+    Unique keys, which determine every other column
+      id
+
+    Dependencies
+      (a, b) -> either  [4 keys]
+
+    Dependencies that a few rows spoil, and that no split uses
+      (a, either) -> b, but for 1 row
+        line 52: (1, 1) -> 1, not 0 as on line 12 and 3 more
+      (b, either) -> a, but for 1 row
+        line 52: (1, 1) -> 1, not 0 as on line 32 and 2 more
+
+    """)
+}

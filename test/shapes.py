@@ -19,6 +19,23 @@ def people(rng, count, countries, years, figures):
     return with_ids(rng.choices(facts, k=count))
 
 
+def survey(rng, count, width, late_rows, early_answers=5, late_answers=5):
+    """Only the last rows answer the second half of the questions."""
+    early, late = ([str(answer + 1) for answer in range(n)] for n in (early_answers, late_answers))
+    half = width // 2
+    rest = lambda row: rng.choices(late, k=half) if row >= count - late_rows else [""] * half
+    return [rng.choices(early, k=half) + rest(row) for row in range(count)]
+
+
+def flags(rng, count, width, most):
+    """Each column is 1 in up to `most` rows, and 0 in the others."""
+    rows = [["0"] * width for _ in range(count)]
+    for column in range(width):
+        for row in rng.sample(rows, rng.randint(1, most)):
+            row[column] = "1"
+    return rows
+
+
 ORDERS = {
     "as made": lambda rng, rows: rows,
     "reversed": lambda rng, rows: rows[::-1],
