@@ -39,7 +39,19 @@ def fixed_by_pair(rng):
     return rows
 
 
-KINDS = [fixed_by_pair]
+def late_answers(rng):
+    late_rows = ROWS // rng.choice([3, 10, 30, 100])
+    return shapes.survey(rng, ROWS, 200, late_rows, rng.randint(2, 8), rng.randint(2, 30))
+
+
+def rare_flags(rng):
+    """They may be too common to be almost constant, and may stand beside ordinary answers."""
+    answers, most = rng.choice([0, 60]), rng.choice([5, 50, 500])
+    rows = shapes.flags(rng, ROWS, 200 - answers, most)
+    return shapes.with_ids([rng.choices("12345", k=answers) + row for row in rows])
+
+
+KINDS = [fixed_by_pair, late_answers, rare_flags]
 
 limit = math.ceil(TIMES_USUAL * seconds_to_split(shapes.measurements(random.Random(1), ROWS, 120)))
 too_slow = []
