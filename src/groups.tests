@@ -16,3 +16,8 @@ test "rows that share a key are grouped, and lone rows are left out" {
 test "an empty key and a missing one are different keys" {
   expect groups_of("a,b\n,1\n\"\",1\n,1\n\"\",1\n", [0]) == [[0, 2], [1, 3]]
 }
+
+test "among many rows, the largest group comes last" {
+  text = "a,b\n" + ",1\n".repeat(few_rows) + "x,1\ny,1\nx,1\ny,1\ny,1\n"
+  expect groups_of(text, [0]).map(rows => rows.size) == [3, 2, few_rows]
+}

@@ -15,6 +15,9 @@ pub fn Sorter.new(source: Table) -> Sorter {
   Sorter { slots: List.filled(code_count, u32(0)) }
 }
 
+// Among this many rows, the order of the groups makes little difference.
+const few_rows = 100
+
 // Splits every group by another column.
 pub fn Sorter.refine(edit self, groups: Groups, codes: [Code]) -> Groups {
   claim if groups.are_in_order() { result.are_in_order() }
@@ -59,6 +62,10 @@ pub fn Sorter.split(edit self, rows: [Row], codes: [Code], edit into: Groups) {
   }
 
   count_codes(rows, codes, edit @slots, edit @seen)
+  if rows.size > few_rows {
+    put_largest_last(proof_only(rows), proof_only(codes), @slots, edit @seen)
+  }
+
   added =
     lay_out(proof_only(rows), proof_only(codes), edit @slots, @seen, edit into.ends, into.rows.size)
   end = into.ends.last() else 0
@@ -97,6 +104,20 @@ inline fn count_codes(rows: [Row], codes: [Code], edit slots: List<u32>, edit se
     if slots[code] == 0 { seen.push(code) }
     slots[code] += 1
   }
+}
+
+// The largest group costs the most to check, and is often the one that tells the least: rows that
+// are blank in one column tend to be blank in others. Most keys are ruled out before they reach it.
+inline fn put_largest_last(
+  rows: ProofOnly<List<Row>>,
+  codes: ProofOnly<List<Code>>,
+  slots: [u32],
+  edit seen: List<Code>,
+) {
+  proved require are_counted(rows, codes, slots, seen)
+  claim are_counted(rows, codes, slots, seen)
+
+  if seen.find_max_by(code => slots[code]) is some(at) { seen.swap(at, seen.size - 1) }
 }
 
 // Each count becomes the end of its group, or 0 if there's no group.
