@@ -3,6 +3,7 @@ part proofs/dependencies
 
 import parallel
 import ./groups { Groups, Key, Sorter, agree, same_key, spelled_alike, vouches }
+import ./sieve { Sieve, Suspicion }
 import ./spoilers { Tally }
 import ./tables { Code, Row, Table }
 
@@ -11,7 +12,8 @@ pub data Search {
   max_exceptions: Size? = none,
   // A shortcut takes time to prepare, so it waits until there's work to save. These never change
   // what's found, and the tests lower them.
-  reads_per_sort: Size = 8,  // the cells to read for each that a precedent has to sort
+  reads_per_sort: Size = 8,      // the cells to read for each that a precedent has to sort
+  repeats_to_sift: Size = 4096,  // the repeats in a key's groups that make the sieve worth asking
 }
 
 // What one key determines. It leaves out the columns that a part of the key determines by itself.
@@ -162,7 +164,9 @@ pub fn discover(source: Table, search: Search) -> Findings {
   }))
 
   whole_rows = groups.whole_row_codes(source)
-  inquiry = Inquiry { source, search, whole_rows, commonest, rare_rows }
+  limit = spoilers.exception_limit(search.max_exceptions, source.row_count(), 2)
+  sieve = Sieve(source, commonest, limit)
+  inquiry = Inquiry { source, search, whole_rows, commonest, rare_rows, sieve }
   findings.singles = inquiry.find_singles(findings, all_rows)
   if search.tries_pairs { findings.pairs = inquiry.find_pairs(findings) }
   findings
@@ -190,6 +194,7 @@ type Inquiry {
   whole_rows: List<Code>,
   commonest: List<Code?>,           // for each column
   rare_rows: Map<Size, List<Row>>,  // for each column that's almost constant
+  sieve: Sieve,
 }
   claim @source.is_numbered() and every column: Size { vouches(@whole_rows, @source, column) }
 
@@ -218,6 +223,7 @@ fn Inquiry.examine_single(self, findings: Findings, all_rows: Groups, column: Si
   })
 
   key_groups = sorter.refine(all_rows, key_codes)
+  if key_groups.repeats() >= @search.repeats_to_sift { audit.sift(@source, @sieve) }
   audit.check(@source, key_groups, @whole_rows, Precedent {}, edit sorter)
   prove every other: Size {
     agree_in(key_groups, key_groups.size(), @source, other) == determines(@source, [column], other)
@@ -363,16 +369,19 @@ fn Inquiry.examine_pair(
   }
 
   var audit = Audit(@source, @search, key, findings.parts_of(key), _ => false)
+  if coarse.repeats() >= @search.repeats_to_sift { audit.sift(@source, @sieve) }
   var batch = Groups.empty()
   var witness: [Code]? = none, has_all = false, next_review = 0
   for index in 0..coarse.count() {
     invariant audit.key == key and audit.is_vouched_for(@source, witness)
     invariant if has_all { audit.is_vouched_for(@source, precedent.codes) }
     invariant every column: Size {
-      audit.is_clear(column)
-        == (findings.is_open(@source, key, column)
-          and holds_in(coarse, index, @source, key, column))
+      spec is_open = findings.is_open(@source, key, column)
+      (if audit.is_clear(column) { is_open and holds_in(coarse, index, @source, key, column) })
+        and if is_open and determines(@source, key, column) { audit.is_clear(column) }
     }
+
+    if audit.suspects.is_empty() { break }
 
     // Fewer suspects may have a better witness. Looking for one is slow, so it's done ever less.
     if audit.repeats >= next_review {
@@ -399,7 +408,6 @@ fn Inquiry.examine_pair(
     }
 
     audit.check(@source, batch, witness, precedent, edit sorter)
-    if audit.suspects.is_empty() { break }
   }
 
   audit
@@ -589,6 +597,19 @@ fn Audit.cells_read(self, precedent: Precedent) -> Int {
   @suspects.sum(
     suspect => @rows_read - if precedent.includes(suspect.column) { @rows_spared } else { 0 }
   )
+}
+
+// Drops the suspects in which the sieve finds too many exceptions.
+fn Audit.sift(edit self, source: Table, sieve: Sieve) {
+  proved require 1 <= @key.size <= 2
+  claim @key == old @key and every suspect in @suspects { (old @suspects).has(suspect) }
+  claim every column: Size {
+    if (old self).is_clear(column) and determines(source, @key, column) { @is_clear(column) }
+  }
+
+  suspicions = @suspects.map(suspect => Suspicion { column: suspect.column, limit: suspect.limit })
+  ruled_out = sieve.rule_out(source, @key, suspicions)
+  @suspects.retain(suspect => not ruled_out[suspect.column])
 }
 
 fn Audit.is_convinced(self, source: Table, suspect: Suspect) -> Bool {
