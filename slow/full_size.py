@@ -31,6 +31,12 @@ def check(name, make, verdict):
                 assert verdict in output.decode(), output[:500]
 
 
+def with_duplicate(rng):
+    rows = shapes.measurements(rng, ROWS, 200)
+    return rows + rows[-1:]
+
+
 check("people", lambda rng: shapes.people(rng, ROWS, 100, 20, 200), "save 115,")
 check("survey", lambda rng: shapes.survey(rng, ROWS, 400, 10_000), "No split saves")
 check("flags", lambda rng: shapes.with_ids(shapes.flags(rng, ROWS, 399, 50)), "No split saves")
+check("duplicate", with_duplicate, "No split saves")

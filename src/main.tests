@@ -1043,3 +1043,44 @@ test "rare flags can fix one another" with scenarios {
 
     """)
 }
+
+fn measured_twice() -> List<Text> {
+  rows = """
+    m1,m2,m3,m4 481969,450580,643308,248749 655053,274244,308302,977259
+    479614,995331,600421,396598 825012,182666,854645,803445 865831,536871,280173,746741
+    918278,709060,641542,797886 541232,417368,754035,680080 912336,767803,383855,855409
+    128963,305100,267796,714935 562493,754386,781697,289522 329678,895866,819278,289302
+    761510,853362,143895,594493 761510,853362,143895,594493
+    """
+  rows.words().map(row => "{row}")
+}
+
+test "a duplicate row makes each unique column a dependency" with scenarios {
+  expect_report(measured_twice(), """
+    13 rows of 4 columns, separated by ','
+
+    No split saves any space
+
+    Dependencies
+      m1 -> m2, m3, m4  [12 keys]
+      m2 -> m1, m3, m4  [12 keys]
+      m3 -> m1, m2, m4  [12 keys]
+      m4 -> m1, m2, m3  [12 keys]
+
+    """)
+}
+
+test "a row that's nearly a duplicate takes some of those away" with scenarios {
+  expect_report(measured_twice() + ["761510,853362,143895,5"], """
+    14 rows of 4 columns, separated by ','
+
+    No split saves any space
+
+    Dependencies
+      m1 -> m2, m3  [12 keys]
+      m2 -> m1, m3  [12 keys]
+      m3 -> m1, m2  [12 keys]
+      m4 -> m1, m2, m3  [13 keys]
+
+    """)
+}
