@@ -51,7 +51,18 @@ def rare_flags(rng):
     return shapes.with_ids([rng.choices("12345", k=answers) + row for row in rows])
 
 
-KINDS = [fixed_by_pair, late_answers, rare_flags]
+def duplicates(rng):
+    """From one row to half of them are duplicates, and a few more nearly are."""
+    copies = rng.choice([1, 100, ROWS // 2])
+    rows = shapes.measurements(rng, ROWS - copies, 100)
+    rows += rng.choices(rows, k=copies)
+    for _ in range(rng.choice([0, 5, 20])):
+        rows.append(list(rng.choice(rows)))
+        rows[-1][rng.randrange(100)] = "?"
+    return rows
+
+
+KINDS = [fixed_by_pair, late_answers, rare_flags, duplicates]
 
 limit = math.ceil(TIMES_USUAL * seconds_to_split(shapes.measurements(random.Random(1), ROWS, 120)))
 too_slow = []
