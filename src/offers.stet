@@ -1,7 +1,7 @@
 // What each possible split would save, in bytes of the files that `Table.write_rows` writes.
 import parallel
 import ./dependencies { Finding, Findings, determines }
-import ./groups { Key }
+import ./groups { Groups, Key }
 import ./tables { Column, Row, Table }
 
 // `gain` is the size of the cells that are no longer repeated once the column has moved.
@@ -30,7 +30,7 @@ pub fn collect(source: Table, findings: Findings) -> List<Offer> {
     findings.singles + findings.pairs.filter(finding => not finding.fixed.is_empty())
   ).filter(finding => finding.repeats > 0 and not outdone.has(finding.key[0]))
   prove every finding in useful { finding.is_exact(source) }
-  priced = parallel.map(useful, finding => price(source, findings, totals, finding))
+  priced = price_all(source, findings, totals, useful)
   priced.filter(offer => offer.moves.sum(move => move.gain) > offer.cost)
 }
 
@@ -51,19 +51,60 @@ fn outdone_constants(source: Table, constants: [Size], totals: [Int]) -> Set<Siz
   outdone
 }
 
-fn price(source: Table, findings: Findings, totals: [Int], finding: Finding) -> Offer {
+// The bytes that some columns take in the rows whose key an earlier row has too.
+type Repeated = Map<Size, Int>
+
+// Two keys that *span* the same columns, as themselves or as what they determine, have the same
+// groups. Thousands of pairs may do that, so each span is measured just once.
+fn price_all(source: Table, findings: Findings, totals: [Int], useful: [Finding]) -> List<Offer> {
+  proved require findings.are_exact(source) and every finding in useful { finding.is_exact(source) }
+  claim every offer in result { offer.is_true_of(source) }
+
+  var spans = Map<List<Size>, Size>(), positions = List<Size>()
+  for at, span in take parallel.map(useful, finding => span_of(findings, finding)) {
+    positions.push(spans.position_or_insert(span, at))
+  }
+
+  measured =
+    parallel.map(spans.entry_list(), span => measure(source, totals, useful[span.value], span.key))
+  parallel.filled_by(useful.size, at => {
+    price(source, findings, totals, useful[at], measured[positions[at]])
+  })
+}
+
+fn span_of(findings: Findings, finding: Finding) -> List<Size> {
+  (finding.key + findings.determined_by(finding).keys()).sorted()
+}
+
+// It reads the rows that repeat a key or the others, whichever are fewer.
+fn measure(source: Table, totals: [Int], finding: Finding, columns: [Size]) -> Repeated {
+  if 2 * finding.repeats < source.row_count() {
+    key_groups = Groups.of(source, finding.key)
+    var repeats = List<Row>()
+    for index in 0..key_groups.count() { repeats.extend(key_groups.get(index)[1..]) }
+    return Map.of(columns, column => (column, stored_size(source.columns[column], repeats)))
+  }
+
+  kept = groups.first_rows(source, finding.key)
+  Map.of(columns, column => (column, totals[column] - stored_size(source.columns[column], kept)))
+}
+
+fn price(
+  source: Table,
+  findings: Findings,
+  totals: [Int],
+  finding: Finding,
+  repeated: Repeated,
+) -> Offer {
   claim if findings.are_exact(source) and finding.is_exact(source) { result.is_true_of(source) }
 
-  rows = groups.first_rows(source, finding.key)
-  cost = finding.key.sum(position => {
-    column = source.columns[position]
-    stored_size(column, rows) + if source.dialect.has_header { column.heading.size + 1 } else { 0 }
+  cost = finding.key.sum(column => {
+    heading = if source.dialect.has_header { source.columns[column].heading.size + 1 } else { 0 }
+    totals[column] - repeated[column] + heading
   })
 
-  moves = findings.determined_by(finding).keys().map(column => {
-    Move { column, gain: totals[column] - stored_size(source.columns[column], rows) }
-  })
-
+  moves =
+    findings.determined_by(finding).keys().map(column => Move { column, gain: repeated[column] })
   Offer { key: finding.key, cost, moves }
 }
 

@@ -1,7 +1,9 @@
 import random
 import ./cells { Dialect }
 import ./dependencies { Search }
+import ./model
 import ./planner
+import ./wide
 
 fn offers_for(text: Str, dialect: Dialect = Dialect {}) -> List<Offer> {
   source = tables.read_table(text, dialect)
@@ -24,6 +26,24 @@ test "a pair's table may also take what one of its columns determines" {
   rows = "1,a,5,M\n1,b,6,M\n2,a,6,N\n2,b,6,N\n3,a,6,N\n".repeat(9)
   offer = try offers_for("shop,item,price,town\n" + rows).first_where(found => found.key == [0, 1])
   expect offer.moves == [Move { column: 2, gain: 80 }, Move { column: 3, gain: 80 }]
+}
+
+test "a price is what the key's own rows come to, though others share its span" (seed: u64) {
+  set_time_limit(120s)
+  export = wide.generate(seed, 10)
+  for offer in offers_for(export.text()) {
+    key_groups = model.groups(export, offer.key)
+    expect offer.cost == offer.key.sum(column => {
+      wide.heading(column).size
+        + 1
+        + key_groups.sum(rows => export.spelling(rows[0], column).size + 1)
+    })
+
+    for move in offer.moves {
+      expect move.gain
+        == key_groups.sum(rows => rows[1..].sum(row => export.spelling(row, move.column).size + 1))
+    }
+  }
 }
 
 // A spreadsheet may export all of its 16,384 columns, however few are in use.
@@ -60,7 +80,7 @@ test "the offers save as much as a table for any column could" (seed: u64) {
   findings = dependencies.discover(source, Search {})
   all_rows = List.filled_by(source.row_count(), row => Row(row))
   totals = source.columns.map(column => stored_size(column, all_rows))
-  every_offer = findings.singles.map(finding => price(source, findings, totals, finding))
+  every_offer = price_all(source, findings, totals, findings.singles)
   best = planner.plan(source.columns.size, every_offer)
   found = planner.plan(source.columns.size, collect(source, findings))
   expect best.is_best and found.is_best and found.saving == best.saving
