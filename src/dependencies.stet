@@ -12,8 +12,12 @@ pub data Search {
   max_exceptions: Size? = none,
   // A shortcut takes time to prepare, so it waits until there's work to save. These never change
   // what's found, and the tests lower them.
-  reads_per_sort: Size = 8,      // the cells to read for each that a precedent has to sort
-  repeats_to_sift: Size = 4096,  // the repeats in a key's groups that make the sieve worth asking
+  reads_per_sort: Size = 8,  // the cells to read for each that a precedent has to sort
+  large_group: Size = 32,    // the repeats that groups need on average before the sieve is asked
+}
+
+fn Search.are_large(self, key_groups: Groups) -> Bool {
+  key_groups.repeats() > @large_group * key_groups.count()
 }
 
 // What one key determines. It leaves out the columns that a part of the key determines by itself.
@@ -223,7 +227,7 @@ fn Inquiry.examine_single(self, findings: Findings, all_rows: Groups, column: Si
   })
 
   key_groups = sorter.refine(all_rows, key_codes)
-  if key_groups.repeats() >= @search.repeats_to_sift { audit.sift(@source, @sieve) }
+  if @search.are_large(key_groups) { audit.sift(@source, @sieve) }
   audit.check(@source, key_groups, @whole_rows, Precedent {}, edit sorter)
   prove every other: Size {
     agree_in(key_groups, key_groups.size(), @source, other) == determines(@source, [column], other)
@@ -369,7 +373,7 @@ fn Inquiry.examine_pair(
   }
 
   var audit = Audit(@source, @search, key, findings.parts_of(key), _ => false)
-  if coarse.repeats() >= @search.repeats_to_sift { audit.sift(@source, @sieve) }
+  if @search.are_large(coarse) { audit.sift(@source, @sieve) }
   var batch = Groups.empty()
   var witness: [Code]? = none, has_all = false, next_review = 0
   for index in 0..coarse.count() {

@@ -119,7 +119,7 @@ test "a column that a pair determines doesn't vouch for one that's unrelated to 
 
 // Takes every shortcut, however small the file is.
 fn eager(max_exceptions: Size?) -> Search {
-  Search { max_exceptions, reads_per_sort: 0, repeats_to_sift: 0 }
+  Search { max_exceptions, reads_per_sort: 0, large_group: 0 }
 }
 
 fn check_findings(export: Export, limit: FewExceptions?) {
