@@ -340,10 +340,10 @@ fn Inquiry.examine_pairs(
     // The columns that are left may be read in full for each later pair too, so once they've cost
     // much more than a precedent would, this pair becomes one.
     cells_read += audit.cells_read(precedent)
-    sorted = key + audit.suspects
-      .filter(suspect => suspect.tally.exceptions > 0)
-      .map(suspect => suspect.column)
-    if cells_read > @search.reads_per_sort * sorted.size * @source.row_count() {
+    sort_count = key.size + audit.suspects.count(suspect => suspect.tally.exceptions > 0)
+    if cells_read > @search.reads_per_sort * sort_count * @source.row_count() {
+      inexact = audit.suspects.filter(suspect => suspect.tally.exceptions > 0)
+      sorted = key + inexact.map(suspect => suspect.column)
       (precedent, cells_read) = (Precedent.of(@source, findings, finding, sorted), 0)
     }
 
