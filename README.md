@@ -84,6 +84,9 @@ much more in a very wide file: 2,000 rows of 1,000 columns took 33 seconds and 1
 a second with `--no-pairs`. Where there are too many ways to split a file to rule them all out, the
 best that was found is used, and the output says so.
 
+100,000 rows of 200 to 400 columns take about ten seconds or less, in any order, even if a pair fixes
+200 of them, most are blank or rare flags, or a row is a duplicate.
+
 For a million rows of 14 columns in seven tables, `sql` took a second. SQLite loaded the script in 4
 seconds and read the view in 5, and PostgreSQL took 26 and 2. With 100 columns in 49 tables, reading
 took 18 and 13 seconds. A 355 MB file with no repeated value needed 2.4 GB to make its script.
@@ -99,6 +102,8 @@ in 51 tables took 9 seconds and 1.5 GB.
   but some readers, such as Python's `csv.DictReader`, skip it.
 - The report has no cap, and `--no-pairs` makes it much smaller. With pairs, ten rows of 400 columns
   got a report of 450 MB.
+- A `--max-exceptions` far above 100 slows the search of a wide file, since each column has to be
+  read until that many are found. So do hundreds of columns that nearly every pair almost fixes.
 - schema.json grows when line endings keep changing. Six million rows (59 MB) that alternate LF and
   CR LF got 414 MB of it.
 - Latin-1 is a guess, and there's no warning. Windows' `€` and `–` aren't Latin-1, so they load as
@@ -173,6 +178,11 @@ words or SQL are only tested. So it isn't proved that a script loads, or that it
 - No other splits save more than those that are called the best, on generated files of up to nine
   columns. Wherever the limit on steps stops the search, the plan can be joined and saves what it
   says. A file that reaches the real limit gets the warning in the summary and the report.
+- The search's shortcuts change nothing that's found, on generated files of up to 47 columns, and
+  each split's price is what its rows come to.
+- Generated files in which a pair fixes many columns, most columns are nearly one value, or rows are
+  duplicates take at most six times an ordinary file's work, in four orders. slow/full_size.py gives
+  such files of 100,000 rows 30 seconds each, and isn't part of the gate.
 - Choosing among the splits keeps to its limit, for generated choices of up to 3,000 columns.
 - The saved tables hold the right cells, and schema.json and the summary are true of them, on
   generated files of up to ten columns.
