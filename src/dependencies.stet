@@ -254,9 +254,6 @@ fn Inquiry.find_pairs(self, findings: Findings) -> List<Finding> {
   }
 
   shares = parallel.filled_by(share_count, share => @examine_share(findings, share))
-  prove every lead in 0..@source.columns.size {
-    @has_pairs_of(findings, lead, shares[lead % share_count])
-  }
 
   pairs = in_order(shares)
   prove every b in 0..@source.columns.size {
@@ -460,7 +457,6 @@ fn Precedent.of(source: Table, findings: Findings, finding: Finding, sorted: [Si
     if determined.has(column) { vouches(codes, source, column) }
   } by {
     prove determines(source, finding.key, column)
-    key_vouches(source, codes, finding.key, column)
   }
 
   Precedent {

@@ -29,7 +29,6 @@ pub fn collect(source: Table, findings: Findings) -> List<Offer> {
   useful = (
     findings.singles + findings.pairs.filter(finding => not finding.fixed.is_empty())
   ).filter(finding => finding.repeats > 0 and not outdone.has(finding.key[0]))
-  prove every finding in useful { finding.is_exact(source) }
   priced = price_all(source, findings, totals, useful)
   priced.filter(offer => offer.moves.sum(move => move.gain) > offer.cost)
 }

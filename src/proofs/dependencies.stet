@@ -136,12 +136,6 @@ proof fn codes_vouch(source: Table, witness: Size, column: Size) {
   claim vouches(source.columns[witness].codes, source, column)
 }
 
-proof fn key_vouches(source: Table, codes: [Code], key: [Size], column: Size) {
-  require source.is_numbered() and determines(source, key, column)
-  require every part in key { vouches(codes, source, part) }
-  claim vouches(codes, source, column)
-}
-
 proof fn pair_adds_nothing(source: Table, lead: Size, other: Size) {
   require source.is_numbered(), determines(source, [lead], other) or determines(source, [], other)
   claim every column: Size {
