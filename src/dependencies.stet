@@ -254,7 +254,6 @@ fn Inquiry.find_pairs(self, findings: Findings) -> List<Finding> {
   }
 
   shares = parallel.filled_by(share_count, share => @examine_share(findings, share))
-
   pairs = in_order(shares)
   prove every b in 0..@source.columns.size {
     every a in 0..b { covers(pairs, @source, a, b) }
@@ -333,18 +332,18 @@ fn Inquiry.examine_pairs(
     audit = @examine_pair(findings, key, lead_groups, other, precedent, edit sorter)
     finding = audit.finish(suspect => audit.is_convinced(@source, suspect))
     prove finding.is_exact(@source)
+    if finding.fixed.size + finding.spoiled.size > 0 { found.push(finding) }
 
     // The columns that are left may be read in full for each later pair too, so once they've cost
-    // much more than a precedent would, this pair becomes one.
+    // much more than a precedent would, this pair becomes one. A quick pair doesn't count.
+    sort_cost = @search.reads_per_sort * @source.row_count()
+    if audit.rows_read * audit.suspects.size <= sort_cost { continue }
     cells_read += audit.cells_read(precedent)
-    sort_count = key.size + audit.suspects.count(suspect => suspect.tally.exceptions > 0)
-    if cells_read > @search.reads_per_sort * sort_count * @source.row_count() {
-      inexact = audit.suspects.filter(suspect => suspect.tally.exceptions > 0)
-      sorted = key + inexact.map(suspect => suspect.column)
+    inexact = audit.suspects.filter(suspect => suspect.tally.exceptions > 0)
+    sorted = key + inexact.map(suspect => suspect.column)
+    if cells_read > sort_cost * sorted.size {
       (precedent, cells_read) = (Precedent.of(@source, findings, finding, sorted), 0)
     }
-
-    if finding.fixed.size + finding.spoiled.size > 0 { found.push(finding) }
   }
 
   found
