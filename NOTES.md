@@ -18,10 +18,10 @@ None.
    each of them, I'm told of it, and of the fewest rows that I'd have to mend.
 9. What's listed as spoiled never affects the splits: the tables and schema.json are the same, byte
    for byte.
-10. Any script that I'm given loads in SQLite and in PostgreSQL, even with every key enforced. Its
-    view, ordered by `row_number`, has every original row once, duplicates included, with no value
-    changed but as rule 12 says. SQLite may show `1.50` as `1.5`. This doesn't cover a schema.json
-    that was edited by hand.
+10. Any script that I'm given loads in SQLite and in PostgreSQL if its names are free, even with
+    every key enforced. Its view, ordered by `row_number`, has every original row once, duplicates
+    included, with no value changed but as rule 12 says. SQLite may show `1.50` as `1.5`. This
+    doesn't cover a schema.json that was edited by hand.
 11. I never get a script from pieces that `join` would refuse.
 12. In a script made with `--null`, the cells that I named are NULL, and no other value becomes NULL.
 13. A script that meets a name that's taken leaves my database as it was.
