@@ -1084,3 +1084,141 @@ test "a row that's nearly a duplicate takes some of those away" with scenarios {
 
     """)
 }
+
+// A German export with a byte-order mark, two kinds of line ending, a blank line and a duplicate.
+fn receipts() -> Text {
+  from_windows = """
+    beleg;kunde;land;name
+    101;K1;NA;keine Angabe gemacht
+    102;K2;DE;"Deutschland; Bund"
+    103;K3;;keine Angabe gemacht
+    104;K4;"FR";Frankreich (Republik)
+    105;K5;DE;"Deutschland; Bund"
+    106;K6;"";leer gelassen vom Kunden
+    107;K7;FR;Frankreich (Republik)
+    108;K8;NA;keine Angabe gemacht
+    109;K2;DE;"Deutschland; Bund"
+    110;K4;"FR";Frankreich (Republik)
+    """
+  appended = """
+    111;K1;NA;keine Angabe gemacht
+    112;K3;;keine Angabe gemacht
+    113;K6;"";leer gelassen vom Kunden
+    114;K8;NA;keine Angabe gemacht
+    115;K5;DE;"Deutschland; Bund"
+    116;K7;FR;Frankreich (Republik)
+    117;K1;NA;keine Angabe gemacht
+    118;K2;DE;"Deutschland; Bund"
+    119;K6;"";leer gelassen vom Kunden
+    119;K6;"";leer gelassen vom Kunden
+    """
+  "\u{feff}" + from_windows.replace("\n", "\r\n") + "\r\n\r\n" + appended
+}
+
+test "an untidy export is split along a chain of keys, but only once" with scenarios {
+  summary = """
+    The best splits save 312 bytes
+
+    file          rows  bytes  key    columns
+    main.csv        20    152         beleg, kunde
+    by_kunde.csv     8     59  kunde  land
+    by_land.csv      5    134  land   name
+
+    The tables take 345 bytes, and the original 672.
+
+    """
+  with_tool(() => {
+    write_file("in", receipts())
+    expect run_command("split in pieces") == CommandResult { stdout: summary }
+    expect run_command("split in pieces") == refusal(`"pieces": it already exists`)
+  })
+}
+
+test "an untidy export comes back as it was" with scenarios {
+  with_tool(() => {
+    write_pieces(receipts())
+    expect run_command("join pieces") == CommandResult { stdout: receipts() }
+  })
+}
+
+const receipts_script: Str = embed "golden/receipts.sql"
+
+test "the whole script of an untidy export, whose keys NA and missing become one" with scenarios {
+  with_tool(() => {
+    write_pieces(receipts())
+    expect run_command("sql pieces --null NA") == CommandResult { stdout: receipts_script }
+  })
+}
+
+test "with no header, columns are named by their numbers, and line 1 is a row" with scenarios {
+  input = """
+    1\tEUR\tA\tNena\tDE
+    2\tEUR\tA\tKraftwerk\tDE
+    3\tEUR\tA\t"Weird Al" Yankovic\tUS
+    4\tEUR\tA\tNena\tDE
+    5\tEUR\tB\tKraftwerk\tDE
+    6\tEUR\tA\t"Weird Al" Yankovic\tUS
+    7\tEUR\tA\tNena\tDE
+    8\tEUR\tA\tKraftwerk\tDE
+    9\tEUR\tA\t"Weird Al" Yankovic\tUS
+
+    """
+  expected = """
+    9 rows of 5 columns, separated by tabs
+
+    The best splits save 24 bytes
+      column_3 -> column_2
+
+    Constant columns
+      column_2
+
+    Unique keys, which determine every other column
+      column_1
+
+    Dependencies
+      column_4 -> column_5  [3 keys]
+
+    Dependencies that a few rows spoil, and that no split uses
+      column_3 is constant, but for 1 row
+        line 5: B, not A as on line 1 and 7 more
+
+    """
+  with_tool(() => {
+    write_file("in", input)
+    expect run_command("analyze in --no-header --no-quotes -d tab")
+      == CommandResult { stdout: expected }
+  })
+}
+
+test "a short row is refused by its line, counting every kind of line break" with scenarios {
+  with_tool(() => {
+    write_file("in", "id,note,town\r\n1,\"two\nlines\",Ulm\r2,plain,Hof\n\n3,Bonn\n")
+    expect run_command("split in pieces -d ,")
+      == refusal("line 6: expected 3 cells, but found 2 (with cells separated by ',')")
+  })
+}
+
+// A pair fixes 28 of its columns, but for one slip. It's wide enough for the search's shortcuts.
+const wide_file: Str = embed "golden/wide.csv"
+
+test "a pair, its one slip and a rare flag are found among 32 columns" with scenarios {
+  fixed = List.filled_by(28, at => "c{at + 2}").filter(name => name != "c5").join(", ")
+  expect_report(wide_file.lines().map(line => "{line}"), """
+    300 rows of 32 columns, separated by ','
+
+    The best splits save 14,802 bytes
+      (c0, c1) -> {fixed}
+
+    Dependencies
+      (c0, c1) -> {fixed}  [24 keys]
+
+    Dependencies that a few rows spoil, and that no split uses
+      c31 is constant, but for 3 rows
+        line 9: 1, not 0 as on line 2 and 296 more
+        line 142: 1, not 0 as on line 2 and 296 more
+        line 301: 1, not 0 as on line 2 and 296 more
+      (c0, c1) -> c5, but for 1 row
+        line 252: (W, 4) -> 9, not 2 as on line 37 and 10 more
+
+    """)
+}
