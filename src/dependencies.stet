@@ -3,8 +3,8 @@ part proofs/dependencies
 
 import parallel
 import ./groups { Groups, Key, Sorter, agree, same_key, spelled_alike, vouches }
-import ./sieve { Sieve, Suspicion }
-import ./spoilers { Tally }
+import ./sieve { Sieve }
+import ./spoilers { Suspect }
 import ./tables { Code, Row, Table }
 
 pub data Search {
@@ -466,9 +466,6 @@ fn Precedent.of(source: Table, findings: Findings, finding: Finding, sorted: [Si
   }
 }
 
-// A column that the key may yet turn out to determine, with at most `limit` exceptions.
-type Suspect { column: Size, limit: Size, tally: Tally = Tally {} }
-
 // The check of one key, as far as it has got.
 type Audit {
   key: Key,
@@ -606,8 +603,7 @@ fn Audit.sift(edit self, source: Table, sieve: Sieve) {
     if (old self).is_clear(column) and determines(source, @key, column) { @is_clear(column) }
   }
 
-  suspicions = @suspects.map(suspect => Suspicion { column: suspect.column, limit: suspect.limit })
-  ruled_out = sieve.rule_out(source, @key, suspicions)
+  ruled_out = sieve.rule_out(source, @key, @suspects)
   @suspects.retain(suspect => not ruled_out[suspect.column])
 }
 

@@ -5,7 +5,7 @@
 import parallel
 import random
 import ./groups { same_key, spelled_alike }
-import ./spoilers
+import ./spoilers { Suspect }
 import ./tables { Code, Row, Table }
 
 // A *place* is a position in `sample`. The sample's cells are copied, so that they're close
@@ -67,8 +67,6 @@ fn tag(key: (Code, Code)) -> u8 { u8.wrap(key.0 *% 17 +% key.1) }
 // Two rows that have the same key.
 type Couple = (Row, Row)
 
-pub data Suspicion { column: Size, limit: Size }
-
 pub spec fn has_conflict(source: Table, key: [Size], column: Size) -> Bool {
   any a: Row {
     any b: Row {
@@ -78,7 +76,7 @@ pub spec fn has_conflict(source: Table, key: [Size], column: Size) -> Bool {
 }
 
 // For each column, returns whether it was found to have more exceptions than its limit.
-pub fn Sieve.rule_out(self, source: Table, key: [Size], suspicions: [Suspicion]) -> List<Bool> {
+pub fn Sieve.rule_out(self, source: Table, key: [Size], suspects: [Suspect]) -> List<Bool> {
   proved require 1 <= key.size <= 2
   claim every column, is_out in result {
     if is_out { has_conflict(source, key, column) }
@@ -91,11 +89,11 @@ pub fn Sieve.rule_out(self, source: Table, key: [Size], suspicions: [Suspicion])
     second: source.columns[second].value_codes(),
   }
 
-  (couples, counts) = @count_conflicts(by_place, suspicions)
+  (couples, counts) = @count_conflicts(by_place, suspects)
   var ruled_out = List.filled(source.columns.size, false), tags = List<u8>()
   if couples.size < least_couples { return ruled_out }
-  for suspicion in suspicions {
-    (column, limit) = (suspicion.column, suspicion.limit)
+  for suspect in suspects {
+    (column, limit) = (suspect.column, suspect.limit)
     codes = source.columns[column].codes
     if counts[column] > limit {
       ruled_out[column] = couples.any(couple => is_conflict(couple, by_row, codes))
@@ -119,11 +117,7 @@ fn is_conflict(couple: Couple, by_row: Keys, codes: [Code]) -> Bool {
 }
 
 // Returns couples that have no row in common, and for each column, how many are seen to conflict.
-fn Sieve.count_conflicts(
-  self,
-  by_place: Keys,
-  suspicions: [Suspicion],
-) -> (List<Couple>, List<u16>) {
+fn Sieve.count_conflicts(self, by_place: Keys, suspects: [Suspect]) -> (List<Couple>, List<u16>) {
   var couples = List<Couple>(), counts = List.filled(@keys.size, u16(0))
   var waiting = List<Size?>.filled(256, none)
   for start in 0..@sample.size by round_size {
@@ -140,8 +134,8 @@ fn Sieve.count_conflicts(
       }
     }
 
-    is_settled = suspicions.all(suspicion => {
-      counts[suspicion.column] > suspicion.limit or @rarities[suspicion.column] is not none
+    is_settled = suspects.all(suspect => {
+      counts[suspect.column] > suspect.limit or @rarities[suspect.column] is not none
     })
 
     if is_settled or couples.size - couples_before < least_couples { break }

@@ -16,12 +16,12 @@ fn count_ruled_out(export: Export, shortfall: Size) -> Int {
 
   keys.sum(key => {
     key_groups = model.groups(export, key)
-    suspicions = export.columns().filter_map(column => {
+    suspects = export.columns().filter_map(column => {
       exceptions = key_groups.sum(group => model.exceptions(export, group, column).size)
-      Suspicion { column, limit: try Size.of(exceptions - shortfall) }
+      Suspect { column, limit: try Size.of(exceptions - shortfall) }
     })
 
-    sieve.rule_out(source, key, suspicions).count(is_out => is_out)
+    sieve.rule_out(source, key, suspects).count(is_out => is_out)
   })
 }
 
@@ -42,6 +42,6 @@ test "it finds rare rows that aren't in its sample, wherever they are" {
   source = tables.read_table("a,b,flag\n" + each(usual + rare, rare + usual), Dialect {})
   sieve = Sieve(source, source.columns.map(spoilers.commonest_code), 40)
   limit: Size = each(39, 40)
-  expect sieve.rule_out(source, [0, 1], [Suspicion { column: 2, limit }])
+  expect sieve.rule_out(source, [0, 1], [Suspect { column: 2, limit }])
     == [false, false, limit < 40]
 }

@@ -21,6 +21,9 @@ pub fn exception_limit(wanted: Size?, row_count: Size, key_size: Size) -> Size {
 // exceptions themselves.
 pub data Tally { exceptions: Size = 0, contested: Size = 0 }
 
+// A column that a key may yet turn out to determine, with at most `limit` exceptions.
+pub data Suspect { column: Size, limit: Size, tally: Tally = Tally {} }
+
 // Whether enough rows bear a dependency out. Without this, a key that hardly ever repeats would
 // almost determine every column.
 pub fn Tally.is_convincing(self, key_size: Size, repeats: Size, row_count: Size) -> Bool {
