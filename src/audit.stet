@@ -3,13 +3,7 @@
 part of dependencies
 
 // The check of one key, as far as it has got.
-type Audit {
-  key: Key,
-  repeats: Size = 0,
-  suspects: List<Suspect>,
-  rows_read: Size = 0,    // those that no witness stood in for
-  rows_spared: Size = 0,  // those of them that a precedent did, in the columns that it includes
-}
+type Audit { key: Key, repeats: Size = 0, suspects: List<Suspect> }
 
 // A column that's listed as spoiled under a part is allowed no exception, unless `may_relist` it.
 fn Audit.new(
@@ -20,6 +14,7 @@ fn Audit.new(
   may_relist: fn(Size) -> Bool,
 ) -> Audit {
   claim result.key == key
+    and every suspect in result.suspects { suspect.column < source.columns.size }
   claim every column: Size {
     result.is_clear(column)
       == (column < source.columns.size
@@ -62,24 +57,14 @@ fn close(edit limits: List<Size?>, columns: [Size]) {
   for column in columns { limits[column] = none }
 }
 
-fn Audit.check(
-  edit self,
-  source: Table,
-  batch: Groups,
-  witness: [Code]?,
-  precedent: Precedent,
-  edit sorter: Sorter,
-) {
-  proved require @is_vouched_for(source, witness) and precedent.is_sound(source)
+// Takes some more of the key's groups into account.
+fn Audit.check(edit self, source: Table, batch: Groups, edit panel: Panel, edit sorter: Sorter) {
+  proved require panel.suits(source, @suspects)
   proved require every a: Row {
     if batch.joins(a, a) { a < source.row_count() }
   }
 
-  claim @key == old @key and @is_vouched_for(source, witness)
-  claim if (old self).is_vouched_for(source, precedent.codes) {
-    @is_vouched_for(source, precedent.codes)
-  }
-
+  claim @key == old @key and panel.suits(source, @suspects)
   claim every column: Size {
     @is_clear(column)
       == ((old self).is_clear(column) and agree_in(batch, batch.size(), source, column))
@@ -87,6 +72,8 @@ fn Audit.check(
 
   @repeats += batch.repeats()
   for index in 0..batch.count() {
+    invariant panel.suits(source, @suspects)
+
     // A suspect stays clear for just as long as every group agrees in it.
     invariant every column: Size {
       @is_clear(column) == ((old self).is_clear(column) and agree_in(batch, index, source, column))
@@ -94,41 +81,53 @@ fn Audit.check(
 
     rows = batch.get(index)
     prove every row in rows { batch.joins(row, row) }
-    if witness is some(codes) and agree(rows, codes) { continue }
-
-    has_precedent = not precedent.is_included.is_empty() and agree(rows, precedent.codes)
-    @rows_read += rows.size
-    if has_precedent { @rows_spared += rows.size }
-    var has_ruled_out = false
-    spec before = @suspects
-    for at, edit suspect in @suspects {
-      invariant every i, now in @suspects {
-        now.column == before[i].column
-          and (now.tally.exceptions == 0)
-            == (before[i].tally.exceptions == 0
-              and (i >= at or are_alike(rows, source, now.column)))
-      }
-
-      if has_precedent and precedent.includes(suspect.column) { continue }
-      codes = source.columns[suspect.column].codes
-      if agree(rows, codes) { continue }
-      edit tally = suspect.tally
-      tally.exceptions += sorter.count_exceptions(rows, codes, suspect.limit - tally.exceptions)
-      tally.contested += rows.size
-      if tally.exceptions > suspect.limit { has_ruled_out = true }
-    }
-
-    if has_ruled_out {
-      @suspects.retain(suspect => suspect.tally.exceptions <= suspect.limit)
-    }
+    if panel.for_suspects.vouches_for(rows) { continue }
+    witness = panel.start_reading(rows)
+    @read_group(source, rows, witness, edit sorter)
   }
 }
 
-// How many cells it has read of the columns that are still suspects.
-fn Audit.cells_read(self, precedent: Precedent) -> Int {
-  @suspects.sum(
-    suspect => @rows_read - if precedent.includes(suspect.column) { @rows_spared } else { 0 }
-  )
+// Counts each suspect's exceptions among rows that have one key. A `witness` has vouched for these
+// rows, so the columns that it covers aren't read.
+fn Audit.read_group(
+  edit self,
+  source: Table,
+  rows: [Row],
+  witness: read Witness?,
+  edit sorter: Sorter,
+) {
+  proved require if witness is some(vouching) {
+    every column: Size {
+      if vouching.covers(column) { are_alike(rows, source, column) }
+    }
+  }
+
+  claim @key == old @key and are_among(@suspects, old @suspects)
+  claim every column: Size {
+    @is_clear(column) == ((old self).is_clear(column) and are_alike(rows, source, column))
+  }
+
+  var has_ruled_out = false
+  spec before = @suspects
+  for at, edit suspect in @suspects {
+    invariant every i, now in @suspects {
+      now.column == before[i].column
+        and (now.tally.exceptions == 0)
+          == (before[i].tally.exceptions == 0 and (i >= at or are_alike(rows, source, now.column)))
+    }
+
+    if witness is some(vouching) and vouching.covers(suspect.column) { continue }
+    codes = source.columns[suspect.column].codes
+    if agree(rows, codes) { continue }
+    edit tally = suspect.tally
+    tally.exceptions += sorter.count_exceptions(rows, codes, suspect.limit - tally.exceptions)
+    tally.contested += rows.size
+    if tally.exceptions > suspect.limit { has_ruled_out = true }
+  }
+
+  if has_ruled_out {
+    @suspects.retain(suspect => suspect.tally.exceptions <= suspect.limit)
+  }
 }
 
 // Drops the suspects in which the sieve finds too many exceptions.

@@ -1,5 +1,10 @@
-// Finds which columns, alone or in pairs, fix the values of others.
-part audit, proofs/dependencies
+// Finds which columns, alone or in pairs, fix the values of others. It takes the key of no columns,
+// then each single column and then each pair, groups the rows by that key, and has an audit
+// (audit.stet) check every other column in those groups.
+//
+// Two shortcuts save reading, and never change what's found. The sieve (sieve.stet) rules columns
+// out beforehand, and witnesses (witnesses.stet) vouch for a group in many columns at once.
+part audit, witnesses, proofs/dependencies
 
 import parallel
 import ./groups { Groups, Key, Sorter, agree, same_key, spelled_alike, vouches }
@@ -155,8 +160,9 @@ pub fn discover(source: Table, search: Search) -> Findings {
   }
 
   all_rows = Groups.of(source, [])
+  whole_rows = Witness.of_whole_rows(source)
   var findings = Findings {
-    constants: find_constants(source, search, all_rows),
+    constants: find_constants(source, search, all_rows, whole_rows),
     singles: [],
     pairs: [],
     has_tried_pairs: search.tries_pairs,
@@ -167,21 +173,26 @@ pub fn discover(source: Table, search: Search) -> Findings {
     (column, spoilers.rare_rows(source.columns[column].codes, commonest[column]))
   }))
 
-  whole_rows = groups.whole_row_codes(source)
   limit = spoilers.exception_limit(search.max_exceptions, source.row_count(), 2)
   sieve = Sieve(source, commonest, limit)
-  inquiry = Inquiry { source, search, whole_rows, commonest, rare_rows, sieve }
+  var inquiry = Inquiry { source, search, whole_rows, commonest, rare_rows, sieve }
   findings.singles = inquiry.find_singles(findings, all_rows)
-  if search.tries_pairs { findings.pairs = inquiry.find_pairs(findings) }
+  if search.tries_pairs {
+    inquiry.single_witnesses = single_witnesses(source, findings)
+    findings.pairs = inquiry.find_pairs(findings)
+  }
+
   findings
 }
 
-fn find_constants(source: Table, search: Search, all_rows: Groups) -> Finding {
+fn find_constants(source: Table, search: Search, all_rows: Groups, whole_rows: Witness) -> Finding {
   proved require all_rows.are_for(source, [])
+  proved require whole_rows.is_sound(source) and whole_rows.covers_table(source)
   claim result.key == [] and result.is_exact(source)
 
   var audit = Audit(source, search, [], [], _ => false), sorter = Sorter(source)
-  audit.check(source, all_rows, none, Precedent {}, edit sorter)
+  var panel = Panel { for_suspects: whole_rows }
+  audit.check(source, all_rows, edit panel, edit sorter)
   prove every column: Size {
     agree_in(all_rows, all_rows.size(), source, column) == determines(source, [], column)
   } by {
@@ -195,12 +206,16 @@ fn find_constants(source: Table, search: Search, all_rows: Groups) -> Finding {
 type Inquiry {
   source: read Table,
   search: Search,
-  whole_rows: List<Code>,
-  commonest: List<Code?>,           // for each column
-  rare_rows: Map<Size, List<Row>>,  // for each column that's almost constant
+  whole_rows: Witness,
+  single_witnesses: List<Witness> = [],  // once the single columns have been examined
+  commonest: List<Code?>,                // for each column
+  rare_rows: Map<Size, List<Row>>,       // for each column that's almost constant
   sieve: Sieve,
 }
-  claim @source.is_numbered() and every column: Size { vouches(@whole_rows, @source, column) }
+  claim @source.is_numbered()
+    and @whole_rows.is_sound(@source)
+    and @whole_rows.covers_table(@source)
+  claim every witness in @single_witnesses { witness.is_sound(@source) }
 
 fn Inquiry.find_singles(self, findings: Findings, all_rows: Groups) -> List<Finding> {
   proved require findings.are_exact(@source) and all_rows.are_for(@source, [])
@@ -228,7 +243,8 @@ fn Inquiry.examine_single(self, findings: Findings, all_rows: Groups, column: Si
 
   key_groups = sorter.refine(all_rows, key_codes)
   if @search.are_large(key_groups) { audit.sift(@source, @sieve) }
-  audit.check(@source, key_groups, @whole_rows, Precedent {}, edit sorter)
+  var panel = Panel { for_suspects: @whole_rows }
+  audit.check(@source, key_groups, edit panel, edit sorter)
   prove every other: Size {
     agree_in(key_groups, key_groups.size(), @source, other) == determines(@source, [column], other)
   } by {
@@ -278,11 +294,13 @@ fn Inquiry.examine_share(self, findings: Findings, share: Size) -> List<Finding>
   proved require findings.are_exact(@source) and findings.singles.size == @source.columns.size
   claim @has_share(findings, share, @source.columns.size, result)
 
-  var found = List<Finding>(), precedent = Precedent {}
+  var found = List<Finding>(), precedents = Precedents {}
   for lead in 0..@source.columns.size {
-    invariant precedent.is_sound(@source) and @has_share(findings, share, lead, found)
+    invariant precedents.is_sound(@source) and @has_share(findings, share, lead, found)
 
-    if lead % share_count == share { found.append(@examine_pairs(findings, lead, edit precedent)) }
+    if lead % share_count != share { continue }
+    precedents.start_lead()
+    found.append(@examine_pairs(findings, lead, edit precedents))
   }
 
   found
@@ -294,11 +312,13 @@ fn Inquiry.examine_pairs(
   self,
   findings: Findings,
   lead: Size,
-  edit precedent: Precedent,
+  edit precedents: Precedents,
 ) -> List<Finding> {
+  from self
+
   proved require findings.are_exact(@source) and findings.singles.size == @source.columns.size
-  proved require precedent.is_sound(@source)
-  claim @has_pairs_of(findings, lead, result) and precedent.is_sound(@source)
+  proved require precedents.is_sound(@source)
+  claim @has_pairs_of(findings, lead, result) and precedents.is_sound(@source)
 
   // A constant column adds nothing to another, and a file may have thousands of them.
   if findings.constants.fixed.has(lead) {
@@ -313,9 +333,9 @@ fn Inquiry.examine_pairs(
 
   lead_groups = Groups.of(@source, [lead])
   lead_finding = findings.singles[lead]
-  var sorter = Sorter(@source), found = List<Finding>(), cells_read = 0
+  var sorter = Sorter(@source), found = List<Finding>()
   for other, other_finding in findings.singles {
-    invariant precedent.is_sound(@source)
+    invariant precedents.is_sound(@source)
     invariant every done in 0..other {
       if findings.leads(lead, done) { covers(found, @source, min(lead, done), max(lead, done)) }
     }
@@ -329,21 +349,8 @@ fn Inquiry.examine_pairs(
     }
 
     key: Key = [min(lead, other), max(lead, other)]
-    audit = @examine_pair(findings, key, lead_groups, other, precedent, edit sorter)
-    finding = audit.finish(suspect => audit.is_convinced(@source, suspect))
-    prove finding.is_exact(@source)
+    finding = @examine_pair(findings, key, lead_groups, other, edit precedents, edit sorter)
     if finding.fixed.size + finding.spoiled.size > 0 { found.push(finding) }
-
-    // The columns that are left may be read in full for each later pair too, so once they've cost
-    // much more than a precedent would, this pair becomes one. A quick pair doesn't count.
-    sort_cost = @search.reads_per_sort * @source.row_count()
-    if audit.rows_read * audit.suspects.size <= sort_cost { continue }
-    cells_read += audit.cells_read(precedent)
-    inexact = audit.suspects.filter(suspect => suspect.tally.exceptions > 0)
-    sorted = key + inexact.map(suspect => suspect.column)
-    if cells_read > sort_cost * sorted.size {
-      (precedent, cells_read) = (Precedent.of(@source, findings, finding, sorted), 0)
-    }
   }
 
   found
@@ -357,24 +364,27 @@ fn Inquiry.examine_pair(
   key: Key,
   coarse: Groups,
   last: Size,
-  precedent: Precedent,
+  edit precedents: Precedents,
   edit sorter: Sorter,
-) -> Audit {
+) -> Finding {
+  from self
+
   proved require findings.are_exact(@source) and findings.singles.size == @source.columns.size
   proved require is_pair(@source, key) and splits_into(coarse, @source, last, key)
-  proved require precedent.is_sound(@source)
-  claim result.key == key and every column: Size {
-    result.is_clear(column)
-      == (findings.is_open(@source, key, column) and determines(@source, key, column))
-  }
+  proved require precedents.is_sound(@source)
+  claim result.key == key and result.is_exact(@source) and precedents.is_sound(@source)
 
   var audit = Audit(@source, @search, key, findings.parts_of(key), _ => false)
   if @search.are_large(coarse) { audit.sift(@source, @sieve) }
+  var panel = Panel {
+    for_suspects: @whole_rows,
+    precedent: precedents.latest,
+    singles: @single_witnesses,
+  }
+
   var batch = Groups.empty()
-  var witness: [Code]? = none, has_all = false, next_review = 0
   for index in 0..coarse.count() {
-    invariant audit.key == key and audit.is_vouched_for(@source, witness)
-    invariant if has_all { audit.is_vouched_for(@source, precedent.codes) }
+    invariant audit.key == key and panel.suits(@source, audit.suspects)
     invariant every column: Size {
       spec is_open = findings.is_open(@source, key, column)
       (if audit.is_clear(column) { is_open and holds_in(coarse, index, @source, key, column) })
@@ -382,18 +392,9 @@ fn Inquiry.examine_pair(
     }
 
     if audit.suspects.is_empty() { break }
-
-    // Fewer suspects may have a better witness. Looking for one is slow, so it's done ever less.
-    if audit.repeats >= next_review {
-      witness = @best_witness(findings, audit.suspects)
-      has_all = precedent.includes(last)
-        and audit.suspects.all(suspect => precedent.includes(suspect.column))
-      next_review = 2 * audit.repeats + 1
-    }
-
-    // Rows that are alike in `last` and in every suspect have one key, and no exception.
+    panel.review(audit, last)
     rows = coarse.get(index)
-    if has_all and agree(rows, precedent.codes) {
+    if panel.settles(rows) {
       audit.repeats += rows.size - 1
       continue
     }
@@ -407,61 +408,10 @@ fn Inquiry.examine_pair(
       batch_stands_for_group(coarse, index, batch, @source, last, key, column)
     }
 
-    audit.check(@source, batch, witness, precedent, edit sorter)
+    audit.check(@source, batch, edit panel, edit sorter)
   }
 
-  audit
-}
-
-// Returns the codes of a *witness*: rows that agree in it agree in every suspect. Many pairs of a
-// customer's columns identify the customer, and checking its id stands in for all of the others.
-fn Inquiry.best_witness(self, findings: Findings, suspects: [Suspect]) -> [Code] {
-  from self
-  proved require findings.are_exact(@source)
-  claim every suspect in suspects { vouches(result, @source, suspect.column) }
-
-  var codes: [Code] = @whole_rows, most_repeats = 0
-  for column, single in findings.singles {
-    if single.repeats <= most_repeats or single.fixed.size + 1 < suspects.size { continue }
-    if suspects.all(suspect => suspect.column == column or single.fixed.has(suspect.column)) {
-      prove every suspect in suspects {
-        vouches(@source.columns[column].codes, @source, suspect.column)
-      } by {
-        codes_vouch(@source, column, suspect.column)
-      }
-
-      (codes, most_repeats) = (@source.columns[column].codes, single.repeats)
-    }
-  }
-
-  codes
-}
-
-// What an earlier pair has shown: rows that have one of these codes in common are spelled alike in
-// each column that it includes. If (country, year) fixes 200 figures, so does nearly any pair of
-// those figures, and no single column is a witness for them.
-type Precedent { codes: List<Code> = [], is_included: List<Bool> = [] }
-
-fn Precedent.includes(self, column: Size) -> Bool { @is_included.get(column) == true }
-
-// `sorted` has the finding's key, and any other columns to include that it doesn't determine.
-fn Precedent.of(source: Table, findings: Findings, finding: Finding, sorted: [Size]) -> Precedent {
-  proved require source.is_numbered() and findings.are_exact(source) and finding.is_exact(source)
-  proved require every part in finding.key { sorted.has(part) }
-  claim result.is_sound(source)
-
-  determined = findings.determined_by(finding)
-  codes = groups.row_codes(source, sorted)
-  prove every column: Size {
-    if determined.has(column) { vouches(codes, source, column) }
-  } by {
-    prove determines(source, finding.key, column)
-  }
-
-  Precedent {
-    codes,
-    is_included: List.filled_by(source.columns.size, column => {
-      determined.has(column) or sorted.has(column)
-    }),
-  }
+  finding = audit.finish(suspect => audit.is_convinced(@source, suspect))
+  precedents.consider(self, findings, finding, audit.suspects, panel.reads)
+  finding
 }

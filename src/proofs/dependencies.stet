@@ -13,15 +13,38 @@ spec fn has_clear(suspects: [Suspect], column: Size) -> Bool {
   any suspect in suspects { suspect.column == column and suspect.tally.exceptions == 0 }
 }
 
-spec fn Audit.is_vouched_for(self, source: Table, witness: [Code]?) -> Bool {
-  if witness is some(codes) {
-    every suspect in @suspects { vouches(codes, source, suspect.column) }
+spec fn Witness.is_sound(self, source: Table) -> Bool {
+  every column, is_covered in @is_covered {
+    if is_covered { vouches(@codes.by_row(), source, column) }
   }
 }
 
-spec fn Precedent.is_sound(self, source: Table) -> Bool {
-  every column, is_included in @is_included {
-    if is_included { vouches(@codes, source, column) }
+spec fn Witness.covers_table(self, source: Table) -> Bool {
+  every column in 0..source.columns.size { @is_covered.get(column) == true }
+}
+
+spec fn Witness.covers_each(self, suspects: [Suspect]) -> Bool {
+  every suspect in suspects { @is_covered.get(suspect.column) == true }
+}
+
+spec fn Precedents.is_sound(self, source: Table) -> Bool {
+  if @latest is some(witness) { witness.is_sound(source) }
+}
+
+// Each witness is sound, and those that stand in for all of the suspects cover them.
+spec fn Panel.suits(self, source: Table, suspects: [Suspect]) -> Bool {
+  @for_suspects.is_sound(source)
+    and @for_suspects.covers_each(suspects)
+    and (if @for_pair is some(witness) {
+      witness.is_sound(source) and witness.covers_each(suspects)
+    })
+    and (if @precedent is some(witness) { witness.is_sound(source) })
+    and every witness in @singles { witness.is_sound(source) }
+}
+
+spec fn are_among(suspects: [Suspect], earlier: [Suspect]) -> Bool {
+  every suspect in suspects {
+    any other in earlier { other.column == suspect.column }
   }
 }
 
