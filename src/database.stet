@@ -1,8 +1,8 @@
 // The tables that a folder of pieces becomes, with their names, types, keys and values.
 import parallel
 import ./cells { Dialect }
+import ./encoding
 import ./join
-import ./names
 import ./schema { Files, Schema }
 import ./sql_names { Namespace }
 import ./sql_types { SqlType }
@@ -174,7 +174,7 @@ fn choose_reading(pieces: [Piece], label: Str, name: Str, nulls: Nulls) -> Readi
 
 // Each cell is read by itself, as UTF-8 or else as Latin-1.
 fn decode(dialect: Dialect, spelling: [u8]) -> Text? {
-  if dialect.value(spelling) is :text(bytes) { names.decode(bytes) } else { none }
+  if dialect.value(spelling) is :text(bytes) { encoding.decode(bytes) } else { none }
 }
 
 // Returns the value that the database gets for a cell.
@@ -184,19 +184,19 @@ fn load(dialect: Dialect, spelling: [u8], nulls: Nulls) -> Text? {
     == (spelling.size == 0
       or (not dialect.opens_quote(spelling) and any named in nulls {
         if spelling.utf8() is none {
-          named == names.from_latin1(spelling)
+          named == encoding.from_latin1(spelling)
         } else {
           named.bytes == spelling
         }
       }))
 
+  // Any other cell gets the value that it would have with no `nulls`.
+  claim result is none or result == decode(dialect, spelling)
+
   // A cell that's valid UTF-8 is never loaded as other text.
   claim if result is some(text) and dialect.text_of(spelling).utf8() is some(written) {
     text == written
   }
-
-  // Any other cell gets the value that it has without them.
-  claim result is none or result == decode(dialect, spelling)
 
   text = try decode(dialect, spelling)
   if not dialect.is_quoted(spelling) and nulls.has(text) { none } else { text }

@@ -7,8 +7,8 @@ import system
 import ./cells { Delimiter, Dialect }
 import ./database { Nulls }
 import ./dependencies { Findings, Search }
+import ./encoding
 import ./join
-import ./names
 import ./offers
 import ./planner { Plan }
 import ./report
@@ -81,7 +81,7 @@ fn Options.search(self) -> Search {
 
 // An argument that isn't UTF-8 is read as Latin-1, as a cell is.
 fn SqlOptions.null_texts(self) -> Nulls {
-  @nulls.map(argument => names.decode(system.raw_name_bytes(argument.text())))
+  @nulls.map(argument => encoding.decode(system.raw_name_bytes(argument.text())))
 }
 
 fn read_document(input: [u8], options: Options) -> Document {

@@ -1,22 +1,15 @@
 // The names that reports and descriptions use. The pieces keep the headings as they were.
 import ./cells { Dialect }
+import ./encoding
 import ./tables { Table }
-
-// Returns bytes from the file as text. What isn't UTF-8 is most likely Latin-1, so it's read as
-// that.
-pub fn decode(bytes: [u8]) -> Text {
-  if bytes.utf8() is some(text) { text } else { from_latin1(bytes) }
-}
-
-pub fn from_latin1(bytes: [u8]) -> Text {
-  var text = ""
-  for byte in bytes { text.push_char(Char(byte)) }
-  text
-}
 
 // The name that a column's heading gives it, unless that's blank.
 fn heading_name(dialect: Dialect, heading: [u8]) -> Text? {
-  if dialect.value(heading) is :text(bytes) and not bytes.is_empty() { decode(bytes) } else { none }
+  if dialect.value(heading) is :text(bytes) and not bytes.is_empty() {
+    encoding.decode(bytes)
+  } else {
+    none
+  }
 }
 
 // Returns a different name for each column, even if headings are blank or repeat.

@@ -8,9 +8,6 @@ test "every column gets a name of its own" {
     == ["column_1", "column_2"]
 }
 
-expect decode(['S', 0xfc, 'd']) == "Süd"
-expect decode("Süd") == "Süd"
-
 test "a file's name is safe, short and different from the others, whatever the case" {
   var taken = Set<Text>()
   expect file_stem(edit taken, ["Zip", "../x"]) == "by_zip____x"

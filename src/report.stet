@@ -3,6 +3,7 @@ import parallel
 import printf
 import unicode
 import ./dependencies { Finding, Findings }
+import ./encoding
 import ./groups { Groups }
 import ./names
 import ./planner { Plan }
@@ -142,7 +143,7 @@ fn cell_label(column: Column, row: Row) -> Text {
   if spelling.is_empty() {
     "(missing)"
   } else {
-    printf.replace_control_chars(names.decode(spelling))
+    printf.replace_control_chars(encoding.decode(spelling))
   }
 }
 

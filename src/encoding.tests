@@ -1,0 +1,2 @@
+expect decode(['S', 0xfc, 'd']) == "Süd"
+expect decode("Süd") == "Süd"
