@@ -1,4 +1,6 @@
 // The tables that a folder of pieces becomes, with their names, types, keys and values.
+part rekeying
+
 import parallel
 import ./cells { Dialect }
 import ./encoding
@@ -45,6 +47,9 @@ data Reading { name: Text, sql_type: SqlType }
 // The texts that are loaded as NULL where they have no quotes around them.
 pub type Nulls = List<Text>
 
+// `readings` has each column by its label, and `row_number` is the name of the one that's added.
+type Columns { readings: Map<Text, Reading>, row_number: Text, nulls: Nulls }
+
 pub fn from_pieces(files: Files, nulls: Nulls = []) -> Database {
   claim if succeeds { join.rebuild(files) succeeds }
 
@@ -55,61 +60,14 @@ pub fn from_pieces(files: Files, nulls: Nulls = []) -> Database {
 
   // A piece may have been given a column that the original doesn't have.
   shown = described.original.columns
-  labels = Set.of(shown + homes.keys()).keys()
-  var columns = Namespace()
-  column_names = columns.add_all(labels)
-  row_number = columns.add("row_number")
-  readings = Map.of_pairs(parallel.filled_by(labels.size, position => {
-    (labels[position], choose_reading(pieces, labels[position], column_names[position], nulls))
-  }))
-
+  columns = Columns(pieces, Set.of(shown + homes.keys()).keys(), nulls)
   var namespace = Namespace()
-  _ = namespace.add(view_name)
-  table_names = namespace.add_all(pieces.map(piece => piece.file.cut_last('.').0))
-  var made = List<SqlTable>()
-  for position, piece in pieces {
-    if not sql_names.can_name_table(table_names[position]) {
-      fail Refusal { reason: "{piece.file}: a table can't have this name, so rename the file" }
-    }
-
-    var fields = piece.fields(readings, nulls)
-    if position == 0 {
-      fields.insert(0, row_numbers(row_number, piece.contents.row_count()))
-    }
-
-    made.push(SqlTable {
-      name: table_names[position],
-      fields,
-      key_size: if position == 0 { 1 } else { piece.key_size },
-      references: find_references(pieces, homes, position),
-    })
-  }
-
-  // With NA named, a lookup's keys NA and missing become one, as a key in UTF-8 and in Latin-1 do.
-  // And its one row for NA and "NA" has to become two. Only the joined rows show which of those
-  // spellings go with which key.
-  causes = pieces.map(piece => piece.causes_of_new_keys(nulls))
-  if causes.any(own => not own.is_empty()) {
-    joined = join.joined_table(files, described, labels)
-    for position, piece in pieces {
-      if causes[position].is_empty() { continue }
-      fields = piece.labels.map(label => {
-        column = joined.columns[labels.find(label) else panic("every column has a label")]
-        readings[label].field(joined.dialect, column, nulls)
-      })
-
-      made[position].rekey(fields) catch refused {
-        fail Refusal { reason: "with {causes[position].join(" and ")}, {refused.reason}" }
-      }
-    }
-  }
-
-  // The join has found the keys that main refers to, but not those of a row that nothing uses.
-  for own in made[1..] {
-    for target in own.references { check_reference(own, made[target]) }
-  }
-
-  Database { tables: made, view_columns: [row_number] + column_names[..shown.size], namespace }
+  table_names = name_tables(edit namespace, pieces)
+  var made = build_tables(pieces, table_names, homes, columns)
+  rekey_tables(edit made, pieces, columns, files, described)
+  check_references(made)
+  view_columns = [columns.row_number] + shown.map(label => columns.readings[label].name)
+  Database { tables: made, view_columns, namespace }
 }
 
 fn read_pieces(files: Files, described: Schema) -> List<Piece> {
@@ -159,6 +117,17 @@ fn find_references(pieces: [Piece], homes: Map<Text, Size>, from: Size) -> List<
   targets
 }
 
+// Names each column and chooses its type. The file's own columns get their names first.
+fn Columns.new(pieces: [Piece], labels: [Text], nulls: Nulls) -> Columns {
+  var namespace = Namespace()
+  names = namespace.add_all(labels)
+  readings = Map.of_pairs(parallel.filled_by(labels.size, position => {
+    (labels[position], choose_reading(pieces, labels[position], names[position], nulls))
+  }))
+
+  Columns { readings, row_number: namespace.add("row_number"), nulls }
+}
+
 fn choose_reading(pieces: [Piece], label: Str, name: Str, nulls: Nulls) -> Reading {
   var spellings = List<[u8]>()
   for piece in pieces {
@@ -202,85 +171,50 @@ fn load(dialect: Dialect, spelling: [u8], nulls: Nulls) -> Text? {
   if not dialect.is_quoted(spelling) and nulls.has(text) { none } else { text }
 }
 
-fn Reading.field(self, dialect: Dialect, column: Column, nulls: Nulls) -> Field {
-  values = column.spellings.map(spelling => load(dialect, spelling, nulls))
-  Field { name: @name, sql_type: @sql_type, values, codes: column.codes }
+fn Columns.field(self, label: Str, dialect: Dialect, column: Column) -> Field {
+  reading = @readings[label]
+  values = column.spellings.map(spelling => load(dialect, spelling, @nulls))
+  Field { name: reading.name, sql_type: reading.sql_type, values, codes: column.codes }
 }
 
-fn Piece.fields(self, readings: Map<Text, Reading>, nulls: Nulls) -> List<Field> {
-  parallel.filled_by(@labels.size, position => {
-    readings[@labels[position]].field(@contents.dialect, @contents.columns[position], nulls)
-  })
-}
-
-// Why its keys, once they're loaded, may not be one for each of its rows.
-fn Piece.causes_of_new_keys(self, nulls: Nulls) -> List<Text> {
-  (dialect, key) = (@contents.dialect, @contents.columns[..@key_size])
-  var causes = List<Text>()
-  if key.any(column => has_named_text(dialect, column, nulls)) { causes.push("--null") }
-  if key.any(column => has_text_in_both_encodings(dialect, column)) {
-    causes.push("a key in both UTF-8 and Latin-1")
-  }
-
-  causes
-}
-
-// It counts with or without quotes.
-fn has_named_text(dialect: Dialect, column: Column, nulls: Nulls) -> Bool {
-  not nulls.is_empty()
-    and column.spellings.any(
-      spelling => decode(dialect, spelling) is some(text) and nulls.has(text)
-    )
-}
-
-fn has_text_in_both_encodings(dialect: Dialect, column: Column) -> Bool {
-  latin1 = column.spellings.filter(spelling => spelling.utf8() is none)
-  texts = Set.of(latin1.filter_map(spelling => decode(dialect, spelling)))
-  not texts.is_empty() and column.spellings.any(spelling => {
-    spelling.utf8() is not none and decode(dialect, spelling) is some(text) and texts.has(text)
-  })
-}
-
-// Gives the table one row for each key that it or `joined` has. That has the same columns.
-fn SqlTable.rekey(edit self, joined: [Field]) {
-  var rows = KeyedRows()
-  for fields in [@fields[..], joined] {
-    for row in 0..fields[0].codes.size {
-      add_row(edit rows, self, fields.map(field => field.values[field.codes[row]]))
+// A table is named after its piece's file, once the view has its name.
+fn name_tables(edit namespace: Namespace, pieces: [Piece]) -> List<Text> {
+  _ = namespace.add(view_name)
+  names = namespace.add_all(pieces.map(piece => piece.file.cut_last('.').0))
+  for position, piece in pieces {
+    if not sql_names.can_name_table(names[position]) {
+      fail Refusal { reason: "{piece.file}: a table can't have this name, so rename the file" }
     }
   }
 
-  @fields = List.filled_by(@fields.size, position => {
-    (name, sql_type) = (@fields[position].name, @fields[position].sql_type)
-    field_of(name, sql_type, rows.map((_, row) => row[position]))
+  names
+}
+
+// Returns a table for each piece, with the rows that the piece has. Main's key is the row number.
+fn build_tables(
+  pieces: [Piece],
+  names: [Text],
+  homes: Map<Text, Size>,
+  columns: Columns,
+) -> List<SqlTable> {
+  List.filled_by(pieces.size, position => {
+    piece = pieces[position]
+    var fields = parallel.filled_by(piece.labels.size, at => {
+      columns.field(piece.labels[at], piece.contents.dialect, piece.contents.columns[at])
+    })
+
+    is_main = position == 0
+    if is_main {
+      fields.insert(0, row_numbers(columns.row_number, piece.contents.row_count()))
+    }
+
+    SqlTable {
+      name: names[position],
+      fields,
+      key_size: if is_main { 1 } else { piece.key_size },
+      references: find_references(pieces, homes, position),
+    }
   })
-}
-
-// Whole rows, by their keys.
-type KeyedRows = Map<List<Text?>, List<Text?>>
-
-fn add_row(edit rows: KeyedRows, own: SqlTable, values: [Text?]) {
-  // It fails just if another row has this key. Otherwise the key finds these very values.
-  claim fails == ((old rows).get(values[..own.key_size]) is some(other) and other != values)
-  claim if succeeds {
-    rows.get(values[..own.key_size]) is some(found) and found == values
-  }
-
-  // No key that was there loses its row, or gets another's values.
-  claim every key, earlier in old rows { rows.get(key) is some(found) and found == earlier }
-
-  kept = rows.get_or_insert(values[..own.key_size], values)
-  if kept != values { fail clash(own, kept, values) }
-}
-
-// The view couldn't tell which of the two rows such a key refers to.
-fn clash(own: SqlTable, a: [Text?], b: [Text?]) -> Refusal {
-  key = a[..own.key_size].map(value => value else "NULL").join(", ")
-  position = List.filled_by(a.size, at => a[at] == b[at]).find(false) else panic("they differ")
-  Refusal {
-    reason: "two rows of {own.name} have ({own.key_names()}) = ({key}), "
-      + "but differ in {own.fields[position].name}",
-  }
 }
 
 fn field_of(name: Str, sql_type: SqlType, take values: List<Text?>) -> Field {
@@ -290,6 +224,13 @@ fn field_of(name: Str, sql_type: SqlType, take values: List<Text?>) -> Field {
 
 fn row_numbers(name: Str, row_count: Size) -> Field {
   field_of(name, :bigint, List<Text?>.filled_by(row_count, row => "{row + 1}"))
+}
+
+// The join has found the keys that main refers to, but not those of a row that nothing uses.
+fn check_references(made: [SqlTable]) {
+  for own in made[1..] {
+    for target in own.references { check_reference(own, made[target]) }
+  }
 }
 
 fn check_reference(own: SqlTable, target: SqlTable) {
