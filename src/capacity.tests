@@ -1,6 +1,6 @@
 // test/loading.py gives the real databases the largest tables that are accepted.
-import ./folders
 import ./planner { Lookup }
+import ./test_helpers/folders
 
 fn refusal_of(input: Str, lookups: List<Lookup> = []) -> Text? {
   made = database.from_pieces(folders.planned(input, lookups)) catch _ { panic("it's a new split") }

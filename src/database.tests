@@ -1,6 +1,6 @@
-import ./folders
 import ./planner { Lookup }
-import ./samples { Sample }
+import ./test_helpers/folders
+import ./test_helpers/samples { Sample }
 
 fn SqlTable.rows(self) -> List<List<Text?>> {
   List.filled_by(@row_count(), row => @fields.map(field => field.values[field.codes[row]]))

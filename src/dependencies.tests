@@ -1,10 +1,10 @@
 import random
 import tasks
 import ./cells { Dialect }
-import ./model
-import ./samples { Cell, Sample }
-import ./sparse
-import ./wide { Export }
+import ./test_helpers/model
+import ./test_helpers/samples { Sample, SampleCell }
+import ./test_helpers/sparse
+import ./test_helpers/wide { Export }
 
 fn discover_in(text: Str, search: Search = Search {}) -> Findings {
   discover(tables.read_table(text, Dialect {}), search)
@@ -38,7 +38,7 @@ fn model_parts(key: [Size]) -> List<List<Size>> {
   }
 }
 
-fn model_fixed(rows: [List<Cell>], width: Size, key: [Size]) -> List<Size> {
+fn model_fixed(rows: [List<SampleCell>], width: Size, key: [Size]) -> List<Size> {
   List.filled_by(width, column => Size(column)).filter(column => {
     not key.has(column)
       and samples.determines(rows, key, column)
@@ -59,7 +59,7 @@ test "finds exactly what comparing every two rows does" (sample: Sample) {
   }
 }
 
-fn model_support(rows: [List<Cell>], key: [Size], column: Size) -> Int {
+fn model_support(rows: [List<SampleCell>], key: [Size], column: Size) -> Int {
   var support = 0
   for at, row in rows {
     group = rows.filter(other => samples.have_same_key(row, other, key))
@@ -75,12 +75,17 @@ fn model_support(rows: [List<Cell>], key: [Size], column: Size) -> Int {
   support
 }
 
-fn model_commonest(rows: [List<Cell>], column: Size) -> Cell {
+fn model_commonest(rows: [List<SampleCell>], column: Size) -> SampleCell {
   cells = rows.map(row => row[column])
   cells.sorted_by(cell => -cells.count(other => other == cell))[0]
 }
 
-fn model_is_spoiled(rows: [List<Cell>], key: [Size], column: Size, max_exceptions: Size) -> Bool {
+fn model_is_spoiled(
+  rows: [List<SampleCell>],
+  key: [Size],
+  column: Size,
+  max_exceptions: Size,
+) -> Bool {
   exceptions = samples.fewest_exceptions(rows, key, column)
   agreeing = rows.size - samples.distinct_rows(rows, key).size - exceptions
   contested = rows.count(a => {

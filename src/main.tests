@@ -3,9 +3,9 @@ import server/scenarios {
   CommandResult, check_all_or_nothing, check_concurrent, read_file, run_command, write_file,
 }
 import unix
-import ./model
 import ./schema { KeyColumn, Schema }
-import ./wide { Export }
+import ./test_helpers/model
+import ./test_helpers/wide { Export }
 
 const orders = """
   order,customer,zip,city,item,currency

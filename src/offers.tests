@@ -1,9 +1,9 @@
 import random
 import ./cells { Dialect }
 import ./dependencies { Search }
-import ./model
 import ./planner
-import ./wide
+import ./test_helpers/model
+import ./test_helpers/wide
 
 fn offers_for(text: Str, dialect: Dialect = Dialect {}) -> List<Offer> {
   source = tables.read_table(text, dialect)

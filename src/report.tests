@@ -1,11 +1,11 @@
 import ./cells { Dialect }
 import ./dependencies { Search }
-import ./model { KeyFacts }
 import ./planner { Lookup }
-import ./sparse
 import ./split
 import ./tables
-import ./wide { Export }
+import ./test_helpers/model { KeyFacts }
+import ./test_helpers/sparse
+import ./test_helpers/wide { Export }
 
 fn report_on(input: Str, plan: Plan, search: Search = Search {}) -> Text {
   document = tables.read_document(input, Dialect {})

@@ -1,6 +1,6 @@
 // The scripts in test/ give what's written here to the real databases.
-import ./folders
 import ./planner { Lookup }
+import ./test_helpers/folders
 
 // Leaves out the comments that start with /*, which PostgreSQL nests, and the line breaks and
 // spaces around them. No name or value in these tests looks like one.

@@ -1,7 +1,7 @@
 import ./cells { Dialect }
-import ./model
-import ./sparse
-import ./wide { Export }
+import ./test_helpers/model
+import ./test_helpers/sparse
+import ./test_helpers/wide { Export }
 
 // Gives each column a limit of its exceptions less `shortfall`, under each key of up to two
 // columns, and returns how many are ruled out.

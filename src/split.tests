@@ -1,12 +1,12 @@
 import ./cells { Dialect }
 import ./dependencies { Search }
-import ./model
 import ./offers
 import ./planner { Lookup }
 import ./report
-import ./samples { Cell, Sample }
-import ./sparse
-import ./wide { Export }
+import ./test_helpers/model
+import ./test_helpers/samples { Sample, SampleCell }
+import ./test_helpers/sparse
+import ./test_helpers/wide { Export }
 
 fn plan_for(document: Document) -> Plan {
   source = document.contents
@@ -64,13 +64,18 @@ test "any sample comes back exactly" (sample: Sample, has_header: Bool, is_from_
 }
 
 // The size of a file with these columns and rows. Every heading is two bytes long.
-fn model_size(rows: [List<Cell>], columns: [Size]) -> Int {
+fn model_size(rows: [List<SampleCell>], columns: [Size]) -> Int {
   columns.sum(column => 3 + rows.sum(row => row[column].spelling.size + 1))
 }
 
 // The least that the tables can add up to. It takes columns out of the main table one at a time, by
 // any key that's still there, in every order. `paid` has the keys that already have a table.
-fn model_smallest(rows: [List<Cell>], kept: [Size], paid: List<List<Size>>, width: Size) -> Int {
+fn model_smallest(
+  rows: [List<SampleCell>],
+  kept: [Size],
+  paid: List<List<Size>>,
+  width: Size,
+) -> Int {
   var smallest = model_size(rows, kept)
   for key in samples.all_keys(width) {
     if not key.all(column => kept.has(column)) { continue }

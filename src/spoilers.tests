@@ -1,7 +1,7 @@
 import ./cells { Dialect }
-import ./model
-import ./samples { Sample }
-import ./sparse
+import ./test_helpers/model
+import ./test_helpers/samples { Sample }
+import ./test_helpers/sparse
 
 test "the odd row is blamed even if it comes first, and the later one in a tie" {
   source = tables.read_table("a,b\n1,x\n2,p\n1,y\n2,q\n1,y\n", Dialect {})

@@ -3,10 +3,10 @@
 import random
 
 // Value 0 is missing, and 1 is empty.
-pub data Cell { value: Int, is_quoted: Bool }
+pub data ExportCell { value: Int, is_quoted: Bool }
 
 // `paddings` makes some columns longer than others, so that one split saves more than another.
-pub data Export { rows: List<List<Cell>>, paddings: List<Size> }
+pub data Export { rows: List<List<ExportCell>>, paddings: List<Size> }
 
 pub fn Export.width(self) -> Size { @paddings.size }
 
@@ -85,7 +85,7 @@ fn next_column(edit rng: random.Rng, earlier: [List<Int>], row_count: Size) -> L
 }
 
 // A column quotes only what it has to, or everything, or some of its values, or some of its rows.
-fn quote(edit rng: random.Rng, values: [Int]) -> List<Cell> {
+fn quote(edit rng: random.Rng, values: [Int]) -> List<ExportCell> {
   style = rng.below(8)
   values.map(value => cell_for(value, match style {
     0 | 1 => true
@@ -95,6 +95,6 @@ fn quote(edit rng: random.Rng, values: [Int]) -> List<Cell> {
   }))
 }
 
-pub fn cell_for(value: Int, likes_quotes: Bool) -> Cell {
-  Cell { value, is_quoted: value == 1 or value == 2 or (likes_quotes and value != 0) }
+pub fn cell_for(value: Int, likes_quotes: Bool) -> ExportCell {
+  ExportCell { value, is_quoted: value == 1 or value == 2 or (likes_quotes and value != 0) }
 }

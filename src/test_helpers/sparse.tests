@@ -2,7 +2,7 @@
 // or the other column seldom varies. Many have just enough support to be listed, or just too
 // little.
 import random
-import ./wide { Cell, Export, cell_for }
+import ./wide { Export, ExportCell, cell_for }
 
 pub fn generate(seed: u64) -> Export {
   var rng = random.new(seed)
@@ -17,7 +17,7 @@ pub fn generate(seed: u64) -> Export {
   rows_per_key = [1, 1, 10, row_count][rng.below(4)]
   while keys.size < row_count { keys.push(regulars + keys.size / rows_per_key) }
 
-  var columns: List<List<Cell>> = [keys.map(key => cell_for(key, rng.chance(0.1)))]
+  var columns: List<List<ExportCell>> = [keys.map(key => cell_for(key, rng.chance(0.1)))]
   for _ in 0..rng.between(2, 4) {
     columns.push(follow(edit rng, keys, regulars).map(value => cell_for(value, false)))
   }

@@ -1,6 +1,6 @@
 // What NOTES.md says should be found in a wide file. It tries every key on every column, with no
 // shortcuts, and shares no code with the program.
-import ./wide { Cell, Export }
+import ./wide { Export, ExportCell }
 
 pub data Exception { row: Int, usual_row: Int, usual_count: Int }
 
@@ -39,7 +39,7 @@ pub fn exceptions(export: Export, group: [Int], column: Size) -> List<Exception>
 
 pub fn supporting_rows(export: Export, key_groups: [List<Int>], column: Size) -> Int {
   cells = export.rows.map(row => row[column])
-  var counts = Map<Cell, Int>(), commonest = cells[0]
+  var counts = Map<ExportCell, Int>(), commonest = cells[0]
   for cell in cells { counts.increment(cell) }
   for cell in cells {
     if counts[cell] > counts[commonest] { commonest = cell }

@@ -1,11 +1,11 @@
 // Folders of pieces for the tests.
-import ./cells { Dialect }
-import ./dependencies { Search }
-import ./offers
-import ./planner { Lookup, Plan }
-import ./schema { Files }
-import ./split
-import ./tables
+import ../cells { Dialect }
+import ../dependencies { Search }
+import ../offers
+import ../planner { Lookup, Plan }
+import ../schema { Files }
+import ../split
+import ../tables
 
 // The pieces that `split` makes.
 pub fn best(input: [u8]) -> Files {

@@ -1,30 +1,35 @@
 // Generated files for the tests, and a slow model that works on their cells directly.
 
 // With so few values, and columns that often follow others, most samples have dependencies.
-pub table Cell | spelling: Str   | value: Str {
-  missing      | ""              | "(missing)"
-  empty        | `""`            | ""
-  bare         | "Aachen"        | "Aachen"
-  quoted       | `"Aachen"`      | "Aachen"
-  awkward      | "\"a,\n\"\"b\"" | "a,\n\"b"
-  short        | "7"             | "7"
+pub table SampleCell | spelling: Str   | value: Str {
+  missing            | ""              | "(missing)"
+  empty              | `""`            | ""
+  bare               | "Aachen"        | "Aachen"
+  quoted             | `"Aachen"`      | "Aachen"
+  awkward            | "\"a,\n\"\"b\"" | "a,\n\"b"
+  short              | "7"             | "7"
 }
 
 pub type Width = Int where 1 <= it <= 5
 type Earlier = Int where 0 <= it < 4
 
 // How a column gets its cells: freely, or by looking up one or two earlier columns' in `cells`.
-pub type Recipe = free | follows(first: Earlier, second: Earlier, cells: [Cell; 7])
+pub type Recipe = free | follows(first: Earlier, second: Earlier, cells: [SampleCell; 7])
 
-pub data Sample { width: Width, recipes: [Recipe; 5], seeds: List<[Cell; 5]>, slips: List<Slip> }
+pub data Sample {
+  width: Width,
+  recipes: [Recipe; 5],
+  seeds: List<[SampleCell; 5]>,
+  slips: List<Slip>,
+}
 
 // A cell that's changed afterward.
-pub data Slip { row: u8, column: u8, cell: Cell }
+pub data Slip { row: u8, column: u8, cell: SampleCell }
 
-pub fn Sample.rows(self) -> List<List<Cell>> {
-  var rows = List<List<Cell>>()
+pub fn Sample.rows(self) -> List<List<SampleCell>> {
+  var rows = List<List<SampleCell>>()
   for seed in @seeds {
-    var row = List<Cell>()
+    var row = List<SampleCell>()
     for column in 0..@width {
       row.push(
         if column > 0 and @recipes[column] is :follows(first, second, cells) {
@@ -64,17 +69,17 @@ pub fn all_keys(width: Width) -> List<List<Size>> {
   keys
 }
 
-pub fn have_same_key(a: [Cell], b: [Cell], key: [Size]) -> Bool {
+pub fn have_same_key(a: [SampleCell], b: [SampleCell], key: [Size]) -> Bool {
   key.all(column => a[column].value == b[column].value)
 }
 
-pub fn determines(rows: [List<Cell>], key: [Size], column: Size) -> Bool {
+pub fn determines(rows: [List<SampleCell>], key: [Size], column: Size) -> Bool {
   rows.all(a => rows.all(b => not have_same_key(a, b, key) or a[column] == b[column]))
 }
 
 // The first row with each key.
-pub fn distinct_rows(rows: [List<Cell>], key: [Size]) -> List<List<Cell>> {
-  var distinct = List<List<Cell>>()
+pub fn distinct_rows(rows: [List<SampleCell>], key: [Size]) -> List<List<SampleCell>> {
+  var distinct = List<List<SampleCell>>()
   for row in rows {
     if not distinct.any(seen => have_same_key(seen, row, key)) { distinct.push(row) }
   }
@@ -83,10 +88,10 @@ pub fn distinct_rows(rows: [List<Cell>], key: [Size]) -> List<List<Cell>> {
 }
 
 // How few rows have to go for the key to determine the column.
-pub fn fewest_exceptions(rows: [List<Cell>], key: [Size], column: Size) -> Int {
+pub fn fewest_exceptions(rows: [List<SampleCell>], key: [Size], column: Size) -> Int {
   kept = distinct_rows(rows, key).sum(first => {
     group = rows.filter(row => have_same_key(first, row, key))
-    Cell.all.map(cell => group.count(row => row[column] == cell)).max() else 0
+    SampleCell.all.map(cell => group.count(row => row[column] == cell)).max() else 0
   })
 
   rows.size - kept
