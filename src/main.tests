@@ -5,6 +5,7 @@ import server/scenarios {
 import unix
 import ./schema { KeyColumn, Schema }
 import ./test_helpers/model
+import ./test_helpers/pipeline
 import ./test_helpers/wide { Export }
 
 const orders = """
@@ -25,6 +26,19 @@ fn with_tool(scene: fn()) {
 
 fn refusal(message: Str) -> CommandResult {
   CommandResult { exit_code: 1, stderr: "tablesplit: {message}\n" }
+}
+
+// Writes the file `in`, and splits it into the folder `pieces`.
+fn run_split(input: [u8], options: Str = "") -> CommandResult {
+  write_file("in", input)
+  run_command("split in pieces {options}")
+}
+
+// The same, for a test that only needs the pieces.
+fn write_pieces(input: [u8], options: Str = "") { expect run_split(input, options).exit_code == 0 }
+
+fn saved(file: Str) -> Text {
+  read_file("pieces/{file}") else panic("the split didn't save {file}")
 }
 
 test "analyze lists what it found" with scenarios {
@@ -130,11 +144,11 @@ test "split writes the tables, their description and the report" with scenarios 
 
     """
   with_tool(() => {
-    expect run_command("split orders.csv out") == CommandResult { stdout: summary }
-    expect read_file("out/by_zip.csv")
+    expect run_split(orders) == CommandResult { stdout: summary }
+    expect saved("by_zip.csv")
       == "zip,city,currency\n80331,München,EUR\n90402,Nürnberg,EUR\n80333,München,EUR\n"
-    expect read_file("out/report.txt") == run_command("analyze orders.csv").stdout
-    expect read_file("orders.csv") == orders
+    expect saved("report.txt") == run_command("analyze in").stdout
+    expect read_file("in") == orders
   })
 }
 
@@ -144,57 +158,55 @@ test "split replaces nothing, and writes nothing for a damaged file" with scenar
     expect run_command("split orders.csv taken") == refusal(`"taken": it already exists`)
     expect run_command("split orders.csv orders.csv") == refusal(`"orders.csv": it already exists`)
     expect read_file("taken/main.csv") == "mine" and read_file("orders.csv") == orders
-    write_file("damaged", "a,b\n1\n")
-    expect run_command("split damaged out").exit_code == 1
-    expect run_command("split orders.csv out").exit_code == 0
+    expect run_split("a,b\n1\n").exit_code == 1
+    expect run_split(orders).exit_code == 0
   })
 }
 
 test "whatever fails, the folder is whole or absent" with scenarios {
   set_time_limit(120s)
-  with_tool(() => check_all_or_nothing("split orders.csv out"))
+  with_tool(() => check_all_or_nothing("split orders.csv pieces"))
 }
 
 test "of two splits into one folder, one wins whole" with scenarios {
   with_tool(() => {
     write_file("other.csv", "a,b\n1,2\n")
-    check_concurrent("split orders.csv out", "split other.csv out", reads: ["join out"])
+    check_concurrent("split orders.csv pieces", "split other.csv pieces", reads: ["join pieces"])
   })
 }
 
 test "join prints the original, or saves it as a new file" with scenarios {
   with_tool(() => {
-    expect run_command("split orders.csv out").exit_code == 0
-    expect run_command("join out") == CommandResult { stdout: orders }
-    expect run_command("join out -o again.csv") == CommandResult {}
+    write_pieces(orders)
+    expect run_command("join pieces") == CommandResult { stdout: orders }
+    expect run_command("join pieces -o again.csv") == CommandResult {}
     expect read_file("again.csv") == orders
-    expect run_command("join out -o out/main.csv") == refusal(`"out/main.csv": it already exists`)
+    expect run_command("join pieces -o pieces/main.csv")
+      == refusal(`"pieces/main.csv": it already exists`)
   })
 }
 
 test "join remembers the options that the file was split with" with scenarios {
   input = "1\t\"Weird Al\" Yankovic\r\n".repeat(3) + "\r\n"
   with_tool(() => {
-    write_file("in", input)
-    expect run_command("split in out --no-header --no-quotes").exit_code == 0
-    expect read_file("out/by_column_1.tsv") == "1\t\"Weird Al\" Yankovic\n"
-    expect run_command("join out") == CommandResult { stdout: input }
+    write_pieces(input, "--no-header --no-quotes")
+    expect saved("by_column_1.tsv") == "1\t\"Weird Al\" Yankovic\n"
+    expect run_command("join pieces") == CommandResult { stdout: input }
   })
 }
 
 test "a file with a header and no rows comes back too" with scenarios {
   with_tool(() => {
-    write_file("in", "a,b")
-    expect run_command("split in out").stdout.starts_with("No split saves any space\n")
-    expect run_command("join out") == CommandResult { stdout: "a,b" }
+    expect run_split("a,b").stdout.starts_with("No split saves any space\n")
+    expect run_command("join pieces") == CommandResult { stdout: "a,b" }
   })
 }
 
 test "join writes nothing from pieces that were changed" with scenarios {
   with_tool(() => {
-    expect run_command("split orders.csv out").exit_code == 0
-    write_file("out/by_zip.csv", "zip,city,currency\n80331,M,EUR\n90402,N,EUR\n80333,M,EUR\n")
-    expect run_command(each("join out", "join out -o again.csv"))
+    write_pieces(orders)
+    write_file("pieces/by_zip.csv", "zip,city,currency\n80331,M,EUR\n90402,N,EUR\n80333,M,EUR\n")
+    expect run_command(each("join pieces", "join pieces -o again.csv"))
       == refusal("schema.json: the pieces no longer join to a file with the original's checksum")
     expect read_file("again.csv") is none
   })
@@ -202,10 +214,9 @@ test "join writes nothing from pieces that were changed" with scenarios {
 
 test "a description can't name a file outside its folder" with scenarios {
   with_tool(() => {
-    expect run_command("split orders.csv out").exit_code == 0
-    description = read_file("out/schema.json") else panic("the split wrote it")
-    write_file("out/schema.json", description.replace("main.csv", "../orders.csv"))
-    result = run_command("join out")
+    write_pieces(orders)
+    write_file("pieces/schema.json", saved("schema.json").replace("main.csv", "../in"))
+    result = run_command("join pieces")
     expect result.exit_code == 1 and result.stdout == ""
     expect result.stderr.contains("a path in a folder can't have . or .. as a name")
   })
@@ -213,8 +224,8 @@ test "a description can't name a file outside its folder" with scenarios {
 
 test "whatever fails, the rebuilt file is whole or absent" with scenarios {
   with_tool(() => {
-    expect run_command("split orders.csv out").exit_code == 0
-    check_all_or_nothing("join out -o again.csv")
+    write_pieces(orders)
+    check_all_or_nothing("join pieces -o again.csv")
   })
 }
 
@@ -225,10 +236,6 @@ test "a key that only duplicate rows share doesn't list a long row's columns" wi
     expect report.contains("  k -> every other column  [3 keys]\n")
     expect report.contains("  a -> b, c, d, e, f  [2 keys]\n")
   })
-}
-
-fn saved(file: Str) -> Text {
-  read_file("out/{file}") else panic("the split didn't save {file}")
 }
 
 fn position_of(export: Export, name: Str) -> Size {
@@ -267,15 +274,7 @@ fn check_tables(export: Export, described: Schema) {
 fn check_summary(export: Export, input: Str, described: Schema, summary: Str) {
   size = described.table_files().sum(file => saved(file).size)
   saving = export.text().size - size
-  options = Options {
-    delimiter: none,
-    no_header: false,
-    no_quotes: false,
-    no_pairs: false,
-    max_exceptions: none,
-  }
-
-  (_, plan) = study(tables.read_document(input, Dialect {}).contents, options)
+  plan = pipeline.run(input).plan
   verdict = if not plan.is_best {
     "There were too many ways to split this to try them all. "
       + "The best that were found save {saving.with_noun("byte", "bytes")}"
@@ -315,14 +314,13 @@ test "the description and the summary are true of the tables" (seed: u64) with s
   export = wide.generate(seed, 10)
   input = "\u{feff}\r\n" + export.text() + "\r\n"
   with_tool(() => {
-    write_file("in", input)
-    result = run_command("split in out")
+    result = run_split(input)
     expect result.exit_code == 0 and result.stderr == ""
     described = join.read_schema(saved("schema.json"))
     check_tables(export, described)
     check_summary(export, input, described, result.stdout)
     expect described.original.bytes == input.size
-    expect run_command("join out") == CommandResult { stdout: input }
+    expect run_command("join pieces") == CommandResult { stdout: input }
   })
 }
 
@@ -345,10 +343,9 @@ test "the save itself refuses a name that's taken, even by an empty folder"
 
 test "a repeated heading isn't given the name of a later column" with scenarios {
   with_tool(() => {
-    write_file("in", "a,a,a_2,town\n1,p,1,Fürth\n2,p,2,Fürth\n3,q,1,Ulm\n4,q,2,Ulm\n5,p,1,Fürth\n")
+    write_pieces("a,a,a_2,town\n1,p,1,Fürth\n2,p,2,Fürth\n3,q,1,Ulm\n4,q,2,Ulm\n5,p,1,Fürth\n")
     report = run_command("analyze in").stdout
     expect report.contains("  a_3 -> town  [2 keys]\n") and not report.contains("  a_2 -> town")
-    expect run_command("split in out").exit_code == 0
     expect join.read_schema(saved("schema.json")).original.columns == ["a", "a_3", "a_2", "town"]
   })
 }
@@ -356,11 +353,11 @@ test "a repeated heading isn't given the name of a later column" with scenarios 
 test "without pairs, the report and the summary don't say that no split saves space"
     with scenarios {
   with_tool(() => {
-    write_file("prices", "shop,item,price\n" + "1,a,5.00\n1,b,6.00\n2,a,6.00\n2,b,6.00\n".repeat(9))
-    expect run_command("analyze prices").stdout.contains("\nThe best splits save 134 bytes\n")
+    prices = "shop,item,price\n" + "1,a,5.00\n1,b,6.00\n2,a,6.00\n2,b,6.00\n".repeat(9)
     verdict = "Pairs of columns weren't tried. No split by one column saves any space"
-    expect run_command("split prices out --no-pairs").stdout.lines()[0] == verdict
+    expect run_split(prices, "--no-pairs").stdout.lines()[0] == verdict
     expect saved("report.txt").lines()[2] == verdict
+    expect run_command("analyze in").stdout.contains("\nThe best splits save 134 bytes\n")
     expect run_command("analyze orders.csv --no-pairs").stdout.lines()[2]
       == "Pairs of columns weren't tried. The best splits by one column save 31 bytes"
   })
@@ -402,13 +399,12 @@ test "a misspelling is listed though only 90 customers in 910 come twice" with s
 
     """
   with_tool(() => {
-    write_file("in", input)
+    expect run_split(input) == CommandResult { stdout: summary }
+    expect saved("report.txt") == listed
     expect run_command("analyze in") == CommandResult { stdout: listed }
     expect run_command("analyze in --max-exceptions 0")
       == CommandResult { stdout: plain_report("1,000", "order") }
-    expect run_command("split in out") == CommandResult { stdout: summary }
-    expect read_file("out/report.txt") == listed
-    expect run_command("join out") == CommandResult { stdout: input }
+    expect run_command("join pieces") == CommandResult { stdout: input }
   })
 }
 
@@ -480,18 +476,10 @@ test "the one wrong row of a closed shop is listed, though few shops are closed"
 
     """
   with_tool(() => {
-    write_file("in", input)
+    expect run_split(input).stdout.contains("A few rows spoil 2 dependencies.")
     expect run_command("analyze in")
       == CommandResult { stdout: plain_report("2,000", "sale") + spoiled_title + listed }
-    expect run_command("split in out").stdout.contains("A few rows spoil 2 dependencies.")
   })
-}
-
-// Splits this file, and saves its script as load.sql.
-fn export_outline(input: Str) -> CommandResult {
-  write_file("in", input)
-  expect run_command("split in pieces").exit_code == 0
-  run_command("sql pieces {each("--out", "-o")} load.sql")
 }
 
 fn furniture_orders() -> Text {
@@ -544,7 +532,9 @@ test "sql saves the script that it would print as a new file, and outlines it" w
 
     """
   with_tool(() => {
-    expect export_outline(furniture_orders()) == CommandResult { stdout: outline }
+    write_pieces(furniture_orders())
+    expect run_command("sql pieces {each("--out", "-o")} load.sql")
+      == CommandResult { stdout: outline }
     saved_script = read_file("load.sql") else panic("it was saved")
     expect saved_script.starts_with("BEGIN;\n") and saved_script.ends_with("\nCOMMIT;\n")
     expect run_command("sql pieces") == CommandResult { stdout: saved_script }
@@ -569,7 +559,9 @@ test "sql makes a key with a missing value UNIQUE" with scenarios {
 
     """
   with_tool(() => {
-    expect export_outline("zip,city\n" + rows.repeat(3)) == CommandResult { stdout: outline }
+    write_pieces("zip,city\n" + rows.repeat(3))
+    expect run_command("sql pieces {each("--out", "-o")} load.sql")
+      == CommandResult { stdout: outline }
   })
 }
 
@@ -604,7 +596,9 @@ test "sql gives each column the first type that fits" with scenarios {
 
     """
   with_tool(() => {
-    expect export_outline(lines.join("\n") + "\n") == CommandResult { stdout: outline }
+    write_pieces(lines.join("\n") + "\n")
+    expect run_command("sql pieces {each("--out", "-o")} load.sql")
+      == CommandResult { stdout: outline }
   })
 }
 
@@ -631,7 +625,11 @@ test "sql renames just the columns that it has to" with scenarios {
       PRIMARY KEY (row_number_2)
 
     """
-  with_tool(() => expect export_outline(input) == CommandResult { stdout: outline })
+  with_tool(() => {
+    write_pieces(input)
+    expect run_command("sql pieces {each("--out", "-o")} load.sql")
+      == CommandResult { stdout: outline }
+  })
 }
 
 test "sql gives no foreign key to a pair that two tables reference" with scenarios {
@@ -671,12 +669,11 @@ test "sql gives no foreign key to a pair that two tables reference" with scenari
       PRIMARY KEY (price, quantity)
 
     """
-  with_tool(() => expect export_outline(input) == CommandResult { stdout: outline })
-}
-
-fn write_pieces(input: Str, options: Str = "") {
-  write_file("in", input)
-  expect run_command("split in pieces {options}").exit_code == 0
+  with_tool(() => {
+    write_pieces(input)
+    expect run_command("sql pieces {each("--out", "-o")} load.sql")
+      == CommandResult { stdout: outline }
+  })
 }
 
 // The outline of a file that isn't split.
@@ -842,8 +839,7 @@ test "--null can't be empty, and is only for sql" with scenarios {
 test "one cell in Latin-1 doesn't garble the others" with scenarios {
   input = concat(["city\nMünchen\nNürnberg\nN", [0xfc], "rnberg\nKöln\n"])
   with_tool(() => {
-    write_file("in", input)
-    expect run_command("split in pieces").exit_code == 0
+    write_pieces(input)
     rows = "(1,'München'),\n(2,'Nürnberg'),\n(3,'Nürnberg'),\n(4,'Köln')\n"
     expect run_command("sql pieces").stdout.contains(rows)
   })
@@ -851,8 +847,7 @@ test "one cell in Latin-1 doesn't garble the others" with scenarios {
 
 test "sql refuses pieces just as join does" with scenarios {
   with_tool(() => {
-    write_file("in", furniture_orders())
-    expect run_command("split in out").exit_code == 0
+    write_pieces(furniture_orders())
     (file, before, after, reason) = each(
       ("by_zip.csv", "Dresden", "Leipzig", "checksum"),
       ("by_zip.csv", "01067", "1067", "lacks the key"),
@@ -860,17 +855,16 @@ test "sql refuses pieces just as join does" with scenarios {
       ("schema.json", "by_item.csv", "../in", "can't have . or .."),
       ("schema.json", "lookups", "others", "lookups"),
     )
-    write_file("out/{file}", saved(file).replace(before, after))
-    refused = run_command(each("sql out", "sql out -o load.sql"))
-    expect refused == run_command("join out") and read_file("load.sql") is none
+    write_file("pieces/{file}", saved(file).replace(before, after))
+    refused = run_command(each("sql pieces", "sql pieces -o load.sql"))
+    expect refused == run_command("join pieces") and read_file("load.sql") is none
     expect refused.exit_code == 1 and refused.stdout == "" and refused.stderr.contains(reason)
   })
 }
 
 test "sql prints and saves nothing if a database couldn't hold the pieces" with scenarios {
   with_tool(() => {
-    write_file("in", "id,note\n1,fine\n2,a\u{0}b\n")
-    expect run_command("split in pieces").exit_code == 0
+    write_pieces("id,note\n1,fine\n2,a\u{0}b\n")
     expect run_command(each("sql pieces", "sql pieces -o load.sql"))
       == refusal("the column note has a NUL byte, which PostgreSQL can't hold")
     expect read_file("load.sql") is none
@@ -879,8 +873,8 @@ test "sql prints and saves nothing if a database couldn't hold the pieces" with 
 
 test "whatever fails, the script is whole or absent" with scenarios {
   with_tool(() => {
-    expect run_command("split orders.csv out").exit_code == 0
-    check_all_or_nothing("sql out -o load.sql")
+    write_pieces(orders)
+    check_all_or_nothing("sql pieces -o load.sql")
   })
 }
 
@@ -1128,9 +1122,8 @@ test "an untidy export is split along a chain of keys, but only once" with scena
 
     """
   with_tool(() => {
-    write_file("in", receipts())
-    expect run_command("split in pieces") == CommandResult { stdout: summary }
-    expect run_command("split in pieces") == refusal(`"pieces": it already exists`)
+    expect run_split(receipts()) == CommandResult { stdout: summary }
+    expect run_split(receipts()) == refusal(`"pieces": it already exists`)
   })
 }
 
@@ -1192,8 +1185,7 @@ test "with no header, columns are named by their numbers, and line 1 is a row" w
 
 test "a short row is refused by its line, counting every kind of line break" with scenarios {
   with_tool(() => {
-    write_file("in", "id,note,town\r\n1,\"two\nlines\",Ulm\r2,plain,Hof\n\n3,Bonn\n")
-    expect run_command("split in pieces -d ,")
+    expect run_split("id,note,town\r\n1,\"two\nlines\",Ulm\r2,plain,Hof\n\n3,Bonn\n", "-d ,")
       == refusal("line 6: expected 3 cells, but found 2 (with cells separated by ',')")
   })
 }

@@ -1,29 +1,18 @@
 import ./cells { Dialect }
 import ./dependencies { Search }
-import ./offers
 import ./planner { Lookup }
 import ./report
 import ./test_helpers/model
+import ./test_helpers/pipeline { Outcome }
 import ./test_helpers/samples { Sample, SampleCell }
 import ./test_helpers/sparse
 import ./test_helpers/wide { Export }
-
-fn plan_for(document: Document) -> Plan {
-  source = document.contents
-  findings = dependencies.discover(source, Search {})
-  planner.plan(source.columns.size, offers.collect(source, findings))
-}
-
-fn split_text(input: [u8], dialect: Dialect = Dialect {}) -> Pieces {
-  document = tables.read_document(input, dialect)
-  make_pieces(input, document, plan_for(document))
-}
 
 fn Pieces.text_of(self, file: Str) -> Text { @files[file].utf8_lossy() }
 
 test "a key that has moved is referenced by the table that it's in now" {
   rows = "1,80331,Oberbayern\n2,80331,Oberbayern\n3,,Unterfranken\n4,,Unterfranken\n"
-  pieces = split_text("id,zip,region\n" + rows.repeat(4))
+  pieces = pipeline.run("id,zip,region\n" + rows.repeat(4)).pieces
   expect pieces.text_of("main.csv") == "id\n" + "1\n2\n3\n4\n".repeat(4)
   expect pieces.text_of("by_id.csv") == "id,zip\n1,80331\n2,80331\n3,\n4,\n"
   expect pieces.text_of("by_zip.csv") == "zip,region\n80331,Oberbayern\n,Unterfranken\n"
@@ -42,14 +31,14 @@ test "a plan that uses a dependency with one exception gives no pieces" {
 
 test "a last row that's left with only a missing value survives" {
   input = "a,b\r" + ",Regensburg\r1,Ingolstadt\r".repeat(3) + ",Regensburg"
-  pieces = split_text(input)
+  pieces = pipeline.run(input).pieces
   expect pieces.text_of("main.csv") == "a\n\n1\n\n1\n\n1\n\n"
   expect join.rebuild(pieces.files) == input.bytes
 }
 
 test "bytes that aren't UTF-8 come back as they were" {
   input = concat(["k,Stra", [0xdf], "e\n1,M", [0xfc], "nchen\n1,M", [0xfc], "nchen\n"])
-  pieces = split_text(input)
+  pieces = pipeline.run(input).pieces
   expect pieces.described.lookups[0].columns == ["Straße"]
   expect join.rebuild(pieces.files) == input
 }
@@ -60,7 +49,7 @@ test "any sample comes back exactly" (sample: Sample, has_header: Bool, is_from_
     input = "\u{feff}" + input.replace("\n", "\r\n").trim_suffix("\r\n")
   }
 
-  expect join.rebuild(split_text(input, Dialect { has_header }).files) == input.bytes
+  expect join.rebuild(pipeline.run(input, Dialect { has_header }).pieces.files) == input.bytes
 }
 
 // The size of a file with these columns and rows. Every heading is two bytes long.
@@ -96,9 +85,7 @@ test "the tables are as small as any splits can make them" (sample: Sample) {
   set_time_limit(120s)
   rows = sample.rows()
   input = sample.text()
-  document = tables.read_document(input, Dialect {})
-  plan = plan_for(document)
-  pieces = make_pieces(input, document, plan)
+  Outcome { plan, pieces, .. } = pipeline.run(input)
   size = pieces.described.table_files().sum(file => pieces.files[file].size)
   expect plan.is_best and size == input.size - plan.saving
   expect size == model_smallest(rows, List.filled_by(sample.width, i => Size(i)), [], sample.width)
@@ -145,9 +132,7 @@ fn model_best_saving(export: Export) -> Int {
 // Checks a wide file's plan against the model's saving, and returns whether the search finished.
 fn check_plan(export: Export) -> Bool {
   input = export.text()
-  document = tables.read_document(input, Dialect {})
-  plan = plan_for(document)
-  pieces = make_pieces(input, document, plan)
+  Outcome { plan, pieces, .. } = pipeline.run(input)
   best = model_best_saving(export)
   expect plan.saving == best or (plan.saving < best and not plan.is_best)
   expect pieces.described.table_files().sum(file => pieces.files[file].size)
@@ -178,10 +163,9 @@ test "whatever the options, a report that gives no warning has the best saving" 
 ) {
   set_time_limit(120s)
   export = wide.generate(seed, 7)
-  document = tables.read_document(export.text(), Dialect {})
+  input = export.text()
   search = Search { tries_pairs, max_exceptions: max_exceptions.map(count => Size(count)) }
-  findings = dependencies.discover(document.contents, search)
-  plan = planner.plan(export.width(), offers.collect(document.contents, findings))
+  Outcome { document, findings, plan, .. } = pipeline.run(input, search: search)
   verdict = report.describe(document, findings, plan).lines()[2]
   if verdict.starts_with("The best splits") or verdict.starts_with("No split") {
     expect plan.saving == model_best_saving(export)
@@ -193,15 +177,12 @@ test "what's listed as spoiled never changes the tables or their description" {
   var with_both = 0
   for seed in 0..150 {
     input = sparse.generate(u64(seed)).text()
-    document = tables.read_document(input, Dialect {})
-    (source, width) = (document.contents, document.contents.columns.size)
-    unlisted = dependencies.discover(source, Search { max_exceptions: 0 })
-    listed = dependencies.discover(source, Search { max_exceptions: 100 })
-    before = make_pieces(input, document, planner.plan(width, offers.collect(source, unlisted)))
-    after = make_pieces(input, document, planner.plan(width, offers.collect(source, listed)))
-    expect unlisted.all().all(finding => finding.spoiled.is_empty())
-    expect before.files == after.files
-    if after.files.size > 2 and listed.singles.any(single => not single.spoiled.is_empty()) {
+    unlisted = pipeline.run(input, search: Search { max_exceptions: 0 })
+    listed = pipeline.run(input, search: Search { max_exceptions: 100 })
+    expect unlisted.findings.all().all(finding => finding.spoiled.is_empty())
+    expect unlisted.pieces.files == listed.pieces.files
+    if listed.pieces.files.size > 2
+        and listed.findings.singles.any(single => not single.spoiled.is_empty()) {
       with_both += 1
     }
   }

@@ -1,19 +1,13 @@
 // Folders of pieces for the tests.
 import ../cells { Dialect }
-import ../dependencies { Search }
-import ../offers
 import ../planner { Lookup, Plan }
 import ../schema { Files }
 import ../split
 import ../tables
+import ./pipeline
 
 // The pieces that `split` makes.
-pub fn best(input: [u8]) -> Files {
-  document = tables.read_document(input, Dialect {})
-  source = document.contents
-  offered = offers.collect(source, dependencies.discover(source, Search {}))
-  split.make_pieces(input, document, planner.plan(source.columns.size, offered)).files
-}
+pub fn best(input: [u8]) -> Files { pipeline.run(input).pieces.files }
 
 // The pieces for these lookups, whether or not they save space.
 pub fn planned(input: [u8], lookups: List<Lookup> = []) -> Files {
