@@ -3,10 +3,10 @@
 using nothing but the keys in schema.json."""
 import csv
 import json
-import os
 import random
 import sqlite3
-import subprocess
+
+from commands import run
 
 ROWS = 300_000
 MISSPELLED_ROWS = [7, 150_000, ROWS - 1]
@@ -29,10 +29,6 @@ def write_sales(path):
                 f"{sku},Product number {sku},{maker},{shop},{price}.99,{rng.randrange(1, 9)}"
                 + rng.choice(["\n", "\r\n"])
             )
-
-
-def run(*arguments):
-    return subprocess.run([os.environ["PROGRAM"], *arguments], check=True, capture_output=True).stdout
 
 
 def read_rows(path):

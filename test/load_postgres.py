@@ -6,9 +6,10 @@
 import os
 
 import loading
+from databases import PostgreSQL
 
 if "DATABASE_URL" in os.environ:
-    database = loading.PostgreSQL(os.environ["DATABASE_URL"])
+    database = PostgreSQL(os.environ["DATABASE_URL"])
     try:
         loading.check_all(database)
     finally:

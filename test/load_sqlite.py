@@ -1,5 +1,6 @@
 #!/usr/bin/env python3
 """Loads the built program's scripts through sqlite3."""
 import loading
+from databases import SQLite
 
-loading.check_all(loading.SQLite())
+loading.check_all(SQLite())

@@ -1,80 +1,20 @@
-"""Gives the built program's scripts to a real database, and compares its view with the original.
-A cell is text, or none if it's missing."""
+"""The suite that load_sqlite.py and load_postgres.py run. It gives the built program's scripts to a
+real database, and compares its view with the original."""
 import bisect
 import datetime
 import json
 import os
 import random
 import re
-import shutil
-import sqlite3
 import string
-import subprocess
 import time
 
-
-def succeed(*command, **options):
-    done = subprocess.run(command, capture_output=True, **options)
-    assert done.returncode == 0 and done.stderr == b"", (command, done.stderr[:500])
-    return done.stdout
-
-
-class SQLite:
-    def load(self):
-        if os.path.exists("loaded.db"):
-            os.remove("loaded.db")
-        with open("load.sql", "rb") as script:
-            succeed("sqlite3", "-bail", "-cmd", "PRAGMA foreign_keys = ON", "loaded.db", stdin=script)
-
-    def view(self):
-        database = sqlite3.connect("loaded.db")
-        found = database.execute("SELECT * FROM original ORDER BY 1")
-        names, rows = [column[0] for column in found.description], found.fetchall()
-        database.close()
-        return names, rows
-
-    def shown_name(self, name):
-        return name.replace("\r\n", "\n")
-
-    def shown(self, cell, kind):
-        return {"BIGINT": int, "NUMERIC": float}.get(kind, str)(cell)
-
-
-class PostgreSQL:
-    """Works in a schema of its own, in the database that the URL names."""
-
-    def __init__(self, url):
-        self.url, self.schema = url, f"tablesplit_test_{os.getpid()}"
-
-    def psql(self, *arguments, encoding="UTF8"):
-        options = f"-c search_path={self.schema} -c client_min_messages=warning"
-        options += " -c standard_conforming_strings=off -c statement_timeout=300s"
-        env = {**os.environ, "PGOPTIONS": options, "PGCLIENTENCODING": encoding}
-        return succeed("psql", "-XqAt", "-v", "ON_ERROR_STOP=1", *arguments, self.url, env=env)
-
-    def clear(self):
-        self.psql("-c", f"DROP SCHEMA IF EXISTS {self.schema} CASCADE")
-
-    def load(self):
-        self.clear()
-        self.psql("-c", f"CREATE SCHEMA {self.schema}", "-f", "load.sql", encoding="LATIN1")
-
-    def view(self):
-        query = "SELECT json_agg(attname ORDER BY attnum) FROM pg_attribute"
-        names = json.loads(self.psql("-c", query + " WHERE attrelid = 'original'::regclass"))
-        lines = self.psql("-c", "SELECT row_to_json(o.*) FROM original o").splitlines()
-        rows = [tuple(json.loads(line, parse_float=str, parse_int=str).values()) for line in lines]
-        return names, sorted(rows, key=lambda row: int(row[0]))
-
-    def shown_name(self, name):
-        return name
-
-    def shown(self, cell, kind):
-        return cell
+from commands import attempt, run
+from exports import AWKWARD, Quoted, generated_rows, spelling, split
 
 
 def model_type(cells):
-    """The ticket's rule, in its own words."""
+    """A model of README.md's table of types. NOTES.md says how digits and spellings are counted."""
     values = {cell for cell in cells if cell is not None}
     if not values:
         return "TEXT"
@@ -91,37 +31,19 @@ def model_type(cells):
     return "DATE" if is_date else "TEXT"
 
 
-class Quoted(str):
-    """A cell that's written in quotes, though it needs none."""
-
-
-def spelling(cell):
-    if cell is None:
-        return ""
-    has_quotes = isinstance(cell, Quoted) or re.search(r'^\Z|[",\r\n]', cell)
-    return '"' + cell.replace('"', '""') + '"' if has_quotes else cell
-
-
 def with_nulls(rows, nulls):
     return [[None if cell in nulls and spelling(cell) == cell else cell for cell in row] for row in rows]
 
 
-def sql_command(nulls):
-    return [os.environ["PROGRAM"], "sql", *(word for text in nulls for word in ["--null", text]), "pieces"]
-
-
-def split(header, rows, *options, encoding="utf-8"):
-    shutil.rmtree("pieces", ignore_errors=True)
-    with open("in.csv", "w", newline="", encoding=encoding, errors="surrogateescape") as out:
-        out.writelines(",".join(map(spelling, row)) + "\n" for row in [header, *rows])
-    succeed(os.environ["PROGRAM"], "split", "-d", ",", *options, "in.csv", "pieces")
+def sql_arguments(nulls):
+    return ["sql", *(word for text in nulls for word in ["--null", text]), "pieces"]
 
 
 def check_pieces(database, header, rows, names=None, nulls=()):
     """Returns the outline, and how many seconds it took to read the view."""
     if os.path.exists("load.sql"):
         os.remove("load.sql")
-    outline = succeed(*sql_command(nulls), "-o", "load.sql").decode()
+    outline = run(*sql_arguments(nulls), "-o", "load.sql").decode()
     database.load()
     start = time.monotonic()
     found_names, found = database.view()
@@ -144,35 +66,6 @@ def check_pieces(database, header, rows, names=None, nulls=()):
 def check(database, header, rows, *options, names=None, nulls=(), encoding="utf-8"):
     split(header, rows, *options, encoding=encoding)
     return check_pieces(database, header, rows, names, nulls)[0]
-
-
-AWKWARD = [
-    "it's", '"', "back\\slash\\", "a\r\nb", "\r \r\r\n\n\r", "\r\n" * 1100, "x\n.quit\n", "x;\ngo\n/\n",
-    "\n\\.\n\\q\n", ":name :'name'", "$$ -- /*", "*/", "NULL", "\t ", "\x1a\x01", "Grüße", "\ufeff\uffff😀",
-]  # fmt: skip
-
-# Each has the value that stands in for a missing key, or a few that are nearly of one type.
-POOLS = [
-    ["", *AWKWARD],
-    ["0", "-1", "7", "9223372036854775807", "-9223372036854775808", "9223372036854775806"],
-    ["0", "19.90", "249.00", "-0.25", "0.00000000000001", "99999999999999.9", "123456789012345"],
-    ["0001-01-01", "9999-12-31", "2024-02-29", "1582-10-10", "0099-03-04"],
-    ["1.5", "1.50", "1", "1.0", "01", "-0", "1e3", "0.123456789012345", "2023-02-29", "2024-02-29"],
-]
-
-
-def generated_rows(rng, more_cells=()):
-    """Each column is random, or follows one or two earlier ones."""
-    row_count, columns = rng.choice([1, 5, 80, 400, 400]), []
-    for _ in range(rng.randint(3, 12)):
-        pool = rng.sample(rng.choice(POOLS), rng.randint(2, 5)) + [None] * rng.randrange(2)
-        if more_cells:
-            pool += rng.choice(more_cells)
-        key = rng.sample(columns, min(len(columns), rng.choice([0, 0, 1, 2, 2])))
-        keys = zip(*key) if key else range(row_count)
-        chosen = {}
-        columns.append([chosen.setdefault(values, rng.choice(pool)) for values in keys])
-    return list(zip(*columns))
 
 
 def check_generated(database):
@@ -202,7 +95,7 @@ def check_generated_nulls(database):
         header = [f"c{column}" for column in range(len(rows[0]))]
         split(header, rows)
         if has_clash(header, with_nulls(rows, nulls)):
-            done = subprocess.run(sql_command(nulls), capture_output=True)
+            done = attempt(*sql_arguments(nulls))
             assert (done.returncode, done.stdout) == (1, b"") and b"but differ in" in done.stderr, seed
             refusals += 1
         else:
@@ -226,7 +119,7 @@ def check_nulls(database):
     for encoding in ["utf-8", "latin-1"]:
         split(["a"], [["·"], ["7"]], encoding=encoding)
         assert "a BIGINT\n" in check_pieces(database, ["a"], [["·"], ["7"]], nulls=["·"])[0]
-        assert succeed(*sql_command([b"\xb7"])) == succeed(*sql_command(["·"]))
+        assert run(*sql_arguments([b"\xb7"])) == run(*sql_arguments(["·"]))
 
 
 def check_values(database):
@@ -247,7 +140,7 @@ def check_encodings(database):
 
     written[4][1] = "an der Pegnitz"
     split(header, written)
-    done = subprocess.run(sql_command([]), capture_output=True)
+    done = attempt("sql", "pieces")
     assert (done.returncode, done.stdout) == (1, b""), done
     assert "by_city have (city) = (Nürnberg), but differ in place" in done.stderr.decode(), done
 
@@ -297,7 +190,7 @@ def check_edited(database):
 
 def is_accepted(header, rows):
     split(header, rows, "--no-pairs")
-    done = subprocess.run([os.environ["PROGRAM"], "sql", "pieces"], capture_output=True)
+    done = attempt("sql", "pieces")
     assert done.returncode == 0 or (done.returncode == 1 and b"the limit for" in done.stderr), done.stderr
     return done.returncode == 0
 

@@ -6,12 +6,13 @@ import random
 import sqlite3
 import subprocess
 
-import loading
+from commands import run
+from exports import generated_rows, split
 
 
 def script_for(header, rows):
-    loading.split(header, rows)
-    return loading.succeed(*loading.sql_command([]))
+    split(header, rows)
+    return run("sql", "pieces")
 
 
 def pipe_to_shell(script):
@@ -136,7 +137,7 @@ def check_generated():
     names = []
     for seed in range(10):
         rng = random.Random(seed)
-        rows = loading.generated_rows(rng)
+        rows = generated_rows(rng)
         names += check_script(script_for([f"c{column}" for column in range(len(rows[0]))], rows), rng)
     assert any(name.endswith("_join") for name in names), names
 
@@ -150,7 +151,7 @@ def check_renamed_pieces():
             description = file.read().replace("by_zip.csv", f"{name}.csv")
         with open("pieces/schema.json", "w", encoding="utf-8") as file:
             file.write(description)
-        assert name in check_script(loading.succeed(*loading.sql_command([])), random.Random(1))
+        assert name in check_script(run("sql", "pieces"), random.Random(1))
 
 
 def check_one_connection():
