@@ -16,11 +16,11 @@
 7. Nothing of mine is overwritten, and a run that fails leaves no half-written result. A script that
    meets a name that's taken leaves my database as it was.
 8. Any script that I'm given loads in SQLite and in PostgreSQL if its names are free, even with
-   every key enforced. Ordered by the added column, which is `row_number`, or `row_number_2` if my
-   file has its own, its view has every original row once, duplicates included. The cells that I
-   named with `--null` are NULL, and no other value is changed, though SQLite may show `1.50` as
-   `1.5`. This doesn't cover a schema.json that was edited by hand. A cell that's valid UTF-8 is
-   never loaded as other text, whatever else is in its column.
+   every key enforced. Its view has every original row once, duplicates included, in the order of
+   its first column. That's the added `row_number`, which gets an ending, as in `row_number_2`, if my
+   file has its own. The cells that I named with `--null` are NULL, and no other value is changed,
+   though SQLite may show `1.50` as `1.5`. This doesn't cover a schema.json that was edited by hand.
+   A cell that's valid UTF-8 is never loaded as other text, whatever else is in its column.
 9. If `--null` gives two rows of a table one key and they differ, there's no script.
 
 ## Other rules
