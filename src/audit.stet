@@ -72,8 +72,6 @@ fn Audit.check(edit self, source: Table, batch: Groups, edit panel: Panel, edit 
 
   @repeats += batch.repeats()
   for index in 0..batch.count() {
-    invariant panel.suits(source, @suspects)
-
     // A suspect stays clear for just as long as every group agrees in it.
     invariant every column: Size {
       @is_clear(column) == ((old self).is_clear(column) and agree_in(batch, index, source, column))

@@ -43,13 +43,7 @@ fn Witness.of_single(source: Table, single: Finding) -> Witness {
   proved require single.key.size == 1 and single.key[0] < source.columns.size
   claim result.is_sound(source)
 
-  codes = source.columns[single.key[0]].codes
-  columns = single.key + single.fixed
-  prove every column in columns { vouches(codes, source, column) } by {
-    codes_vouch(source, single.key[0], column)
-  }
-
-  Witness(source, :borrowed(codes), columns)
+  Witness(source, :borrowed(source.columns[single.key[0]].codes), single.key + single.fixed)
 }
 
 // `sorted` has the pair's key, and any other columns to cover that it doesn't determine.

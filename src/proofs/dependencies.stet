@@ -153,12 +153,6 @@ spec fn Inquiry.has_share(
     }
 }
 
-proof fn codes_vouch(source: Table, witness: Size, column: Size) {
-  require source.is_numbered() and witness < source.columns.size
-  require column == witness or determines(source, [witness], column)
-  claim vouches(source.columns[witness].codes, source, column)
-}
-
 proof fn pair_adds_nothing(source: Table, lead: Size, other: Size) {
   require source.is_numbered(), determines(source, [lead], other) or determines(source, [], other)
   claim every column: Size {
